@@ -1,0 +1,79 @@
+// How evenly the residents are shared among the wards.
+import ./island { Plot, plot_count, plots }
+import ./wards { Owners, Ward }
+
+// How many people live on each plot. It's all that the clerk is ever told about them.
+pub type Census = [u8; plot_count]
+
+pub fn population(owners: Owners, census: Census, ward: Ward) -> Int {
+  plots.sum(plot => if owners[plot] == ward { Int(census[plot]) } else { 0 })
+}
+
+// The sum of the squares of the wards' populations. For a given number of residents, it's smaller
+// the closer the wards are to equal.
+pub spec fn imbalance(owners: Owners, census: Census) -> Int {
+  Ward.all.sum(ward => population(owners, census, ward) * population(owners, census, ward))
+}
+
+// Whether every ward's population is from `low` to `high`.
+spec fn is_within(owners: Owners, census: Census, low: Int, high: Int) -> Bool {
+  every ward: Ward { low <= population(owners, census, ward) <= high }
+}
+
+// Whether the largest ward has got no larger, and the smallest no smaller.
+pub spec fn is_no_more_extreme(before: Owners, after: Owners, census: Census) -> Bool {
+  every low: Int {
+    every high: Int {
+      if is_within(before, census, low, high) { is_within(after, census, low, high) }
+    }
+  }
+}
+
+// Whether the only difference is that some plots have gone from one ward to the other.
+pub spec fn is_handover(before: Owners, after: Owners, from: Ward, to: Ward) -> Bool {
+  every plot: Plot {
+    after[plot] == before[plot] or (before[plot] == from and after[plot] == to)
+  }
+}
+
+// Gives `to` whichever of these plots belong to `from`.
+pub fn hand_over(owners: Owners, land: [Plot], from: Ward, to: Ward) -> Owners {
+  claim is_handover(owners, result, from, to)
+
+  var changed = owners
+  for plot in land {
+    if owners[plot] == from { changed[plot] = to }
+  }
+
+  changed
+}
+
+// Whoever leaves one ward joins the other, and the rest keep their people.
+proof fn people_follow_land(before: Owners, after: Owners, census: Census, from: Ward, to: Ward) {
+  require from != to and is_handover(before, after, from, to)
+  claim population(after, census, from) + population(after, census, to)
+    == population(before, census, from) + population(before, census, to)
+  claim every ward: Ward {
+    ward == from
+      or ward == to
+      or population(after, census, ward) == population(before, census, ward)
+  }
+}
+
+// Bringing two wards closer to equal does the same for the whole town.
+pub proof fn evening_two_wards_helps(
+  before: Owners,
+  after: Owners,
+  census: Census,
+  from: Ward,
+  to: Ward,
+) {
+  require is_handover(before, after, from, to)
+  require population(before, census, to)
+    < population(after, census, from)
+    < population(before, census, from)
+  claim imbalance(after, census) < imbalance(before, census)
+  claim is_no_more_extreme(before, after, census)
+
+  people_follow_land(before, after, census, from, to)
+}

@@ -1,0 +1,53 @@
+import ./island { plot_count }
+
+fn census_of(houses: [(Plot, u8)]) -> Census {
+  var census = [u8(0); plot_count]
+  for (plot, people) in houses { census[plot] = people }
+  census
+}
+
+fn populations(map: WardMap, census: Census) -> List<Int> {
+  Ward.all.map(ward => population(map.owners, census, ward))
+}
+
+test "an empty island is left alone" {
+  expect tidy(WardMap(), census_of([])) == Ruling { map: WardMap(), amendments: [] }
+}
+
+test "a house isn't moved just to make another ward the crowded one" {
+  expect tidy(WardMap(), census_of([(25, 4)])).amendments.is_empty()
+}
+
+test "a crowded ward shares its houses with both of its neighbors" {
+  census = census_of([(7, 3), (8, 3), (9, 3)])
+  expect populations(WardMap(), census) == [9, 0, 0, 0, 0]
+  expect populations(tidy(WardMap(), census).map, census) == [3, 3, 0, 0, 3]
+}
+
+test "a ward can't take people from one that it doesn't border" {
+  census = census_of([(24, 3), (25, 3), (34, 3), (35, 3), (45, 3)])
+  expect populations(tidy(WardMap(), census).map, census) == [6, 3, 3, 0, 3]
+}
+
+test "a ward reaches across empty land for a house, and the clerk notes the numbers" {
+  expect tidy(WardMap(), census_of([(8, 4), (9, 1)])).amendments
+    == [Amendment { from: :adder, to: :bootlace, land: [10, 9], people: 1, crowded: 5, sparse: 0 }]
+}
+
+test "the clerk refuses a proposal that's no better, or that leaves a ward in pieces" {
+  var map = WardMap()
+  census = census_of([(8, 4), (9, 1)])
+  offers: List<List<Plot>> = [[10], [10, 9, 8], [9]]
+  for land in offers {
+    expect amend(edit map, census, survey.Proposal { from: :adder, to: :bootlace, land }) is none
+  }
+
+  expect map == WardMap()
+}
+
+test "once the clerk has finished, he has nothing to add" (houses: List<(Plot, u8)>) {
+  census = census_of(houses)
+  ruling = tidy(WardMap(), census)
+  expect tidy(ruling.map, census).amendments.is_empty()
+  expect populations(ruling.map, census).sum() == census.sum(people => Int(people))
+}
