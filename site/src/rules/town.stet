@@ -1,0 +1,72 @@
+// What stands on each plot, who lives there, and which ward it's in.
+import ./balance { Census, imbalance }
+import ./clerk { Amendment }
+import ./island { Plot, neighbors, plot_count, plots }
+import ./wards { Ward, WardMap }
+import ./wishes { Wish }
+
+pub type FamilySize = Int where 1 <= it <= 4
+pub data Household { surname: Text, wish: Wish, size: FamilySize }
+
+pub type Tile = house(Household) | building(Wish)
+pub type Lot = vacant | hall | built(Tile)
+
+pub type Town { pub readonly lots: List<Lot>, pub readonly map: WardMap }
+  where lots.size == plot_count
+
+pub fn Town.new() -> Town {
+  var lots = List.filled(plot_count, Lot.vacant)
+  for ward in Ward.all { lots[ward.hall] = :hall }
+  Town { lots, map: WardMap() }
+}
+
+// Builds on a vacant plot, and calls in the clerk. This is the only way that a town changes.
+pub fn Town.place(edit self, plot: Plot, tile: Tile) -> List<Amendment> {
+  require @lots[plot] is :vacant
+  claim @lots[plot] == :built(tile)
+  claim every other: Plot { other == plot or @lots[other] == (old @lots)[other] }
+
+  // The boundaries stay where they were, unless moving them has improved the balance.
+  claim @map == old @map
+    or imbalance(@map.owners, @census()) < imbalance((old @map).owners, @census())
+
+  // They depend on nothing but the old boundaries, and how many people live on each plot.
+  claim @map == clerk.tidy(old @map, @census()).map
+
+  @lots[plot] = :built(tile)
+  ruling = clerk.tidy(@map, @census())
+  @map = ruling.map
+  ruling.amendments
+}
+
+pub fn Town.ward_of(self, plot: Plot) -> Ward { @map.owners[plot] }
+
+pub fn Town.household_at(self, plot: Plot) -> read Household? {
+  if @lots[plot] is :built(:house(household)) { household } else { none }
+}
+
+// A household is content if it lives next door to the building that it wished for.
+pub fn Town.is_content(self, plot: Plot) -> Bool {
+  household = @household_at(plot) else return false
+  neighbors(plot).any(next => @lots[next] == :built(:building(household.wish)))
+}
+
+// A household that's content takes in a lodger, who shares its wish.
+pub fn Town.residents_at(self, plot: Plot) -> u8 {
+  household = @household_at(plot) else return 0
+  u8(household.size + if @is_content(plot) { 1 } else { 0 })
+}
+
+pub fn Town.census(self) -> Census {
+  claim every plot: Plot { result[plot] == @residents_at(plot) }
+
+  var census = [u8(0); plot_count]
+  for plot in 0..plot_count { census[plot] = @residents_at(plot) }
+  census
+}
+
+pub fn Town.residents(self) -> Int { plots.sum(plot => Int(@residents_at(plot))) }
+
+pub fn Town.households(self) -> Int { plots.count(plot => @household_at(plot) is not none) }
+
+pub fn Town.content_households(self) -> Int { plots.count(plot => @is_content(plot)) }
