@@ -1,0 +1,102 @@
+// The order of play: ten households, an election, the five buildings that it chose, and so on.
+import ./arrivals { TownNumber, term_count, turn_count, turns_per_term }
+import ./clerk { Amendment }
+import ./election { Election }
+import ./island { Plot, plots }
+import ./town { Household, Tile, Town }
+import ./wards { Ward }
+import ./wishes { Tally, Wish }
+
+// A building that a ward has voted for.
+pub data Order { ward: Ward, building: Wish }
+
+pub type Refusal = taken | outside(Ward) | game_over
+
+pub type Game {
+  pub readonly town: Town,
+  // A turn is the arrival of one household. Buildings go up between turns.
+  pub readonly turns_taken: Size = 0,
+  pub readonly elections: List<Election> = [],
+  // The buildings from the latest election that are still to be placed.
+  pub readonly orders: List<Order> = [],
+  // What the clerk did after the latest move.
+  pub readonly amendments: List<Amendment> = [],
+  newcomers: List<Household>,
+}
+  // There has been an election for every ten turns.
+  claim @elections.size == @turns_taken / 10
+
+pub fn Game.new(number: TownNumber) -> Game {
+  arrivals.Arrivals { founders, newcomers } = arrivals.deal(number)
+  var founded = Town()
+  for (plot, household) in founders { _ = founded.place(plot, :house(household)) }
+  Game { town: founded, newcomers }
+}
+
+// The tile that's to be placed next, or none once the game is over.
+pub fn Game.tile_in_hand(self) -> Tile? {
+  if @orders.first() is some(order) { return :building(order.building) }
+  :house(try @newcomers.get(@turns_taken))
+}
+
+// The tiles that follow the one in hand, up to the next election.
+pub fn Game.tiles_to_come(self) -> List<Tile> {
+  term_end = min((@elections.size + 1) * turns_per_term, turn_count)
+  buildings = @orders.map(order => Tile.building(order.building))
+  tiles = buildings + @newcomers[@turns_taken..term_end].map(household => Tile.house(household))
+  tiles[min(1, tiles.size)..]
+}
+
+pub fn Game.is_over(self) -> Bool { @tile_in_hand() is none }
+
+pub fn Game.has_election_to_come(self) -> Bool { @elections.size < term_count }
+
+// Why the tile in hand can't go on this plot, if it can't. A building belongs in the ward that
+// voted for it, unless that ward is full.
+pub fn Game.objection_to(self, plot: Plot) -> Refusal? {
+  if @is_over() { return :game_over }
+  if @town.lots[plot] is not :vacant { return :taken }
+  ward = try @building_site()
+  if @town.ward_of(plot) == ward { none } else { :outside(ward) }
+}
+
+// The ward that the tile in hand has to go in, if there is one.
+pub fn Game.building_site(self) -> Ward? {
+  ward = (try @orders.first()).ward
+  has_room = plots.any(plot => @town.ward_of(plot) == ward and @town.lots[plot] is :vacant)
+  if has_room { ward } else { none }
+}
+
+// Places the tile in hand. After a tenth household the clerk has his say first, and then the wards
+// vote.
+pub fn Game.play(edit self, plot: Plot) {
+  claim if fails { identical(self, old self) }
+
+  // Nothing that has been built is ever built over.
+  claim every other: Plot {
+    (old @town).lots[other] is :vacant or @town.lots[other] == (old @town).lots[other]
+  }
+
+  // An election is a count of the town as this move leaves it.
+  claim @elections == old @elections or @elections == old @elections + [election.hold(@town)]
+
+  if @objection_to(plot) is some(refusal) { fail refusal }
+  tile = @tile_in_hand() else fail Refusal.game_over
+  @amendments = @town.place(plot, tile)
+  if tile is :building(_) {
+    _ = @orders.remove(0)
+    return
+  }
+
+  @turns_taken += 1
+  if @turns_taken % turns_per_term == 0 {
+    count = election.hold(@town)
+    @orders = Ward.all.map(ward => Order { ward, building: count.winner(ward) })
+    @elections.push(count)
+  }
+}
+
+// The buildings that the elections have supplied, whether or not they've been placed yet.
+pub fn Game.buildings_won(self) -> Tally {
+  Tally.by(wish => @elections.sum(count => count.wards_won().get(wish)))
+}
