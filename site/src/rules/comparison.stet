@@ -1,0 +1,72 @@
+// The town that people wanted, beside the town that they got.
+import ./election
+import ./game { Game }
+import ./wishes { Tally, Wish }
+
+pub data Comparison {
+  // How many of today's residents have each wish.
+  residents: Tally,
+  // The buildings that there would be if they were shared out in proportion to those wishes.
+  wanted: Tally,
+  got: Tally,
+  // Until the first election, `got` is what a vote today would give.
+  is_forecast: Bool,
+}
+
+pub fn compare(played: Game) -> Comparison {
+  claim result.residents.total() == played.town.residents()
+  claim result.wanted.total() == result.got.total()
+
+  is_forecast = played.elections.is_empty()
+  got = if is_forecast { election.hold(played.town).wards_won() } else { played.buildings_won() }
+  residents = election.wishes_of(played.town)
+  Comparison { residents, wanted: share_out(got.total(), residents), got, is_forecast }
+}
+
+// How many more of these buildings the town got than it wanted. It's negative for fewer.
+pub fn Comparison.surplus(self, wish: Wish) -> Int { @got.get(wish) - @wanted.get(wish) }
+
+// How many buildings would have to be swapped to turn one town into the other.
+pub fn Comparison.difference(self) -> Int { Wish.all.sum(wish => max(@surplus(wish), 0)) }
+
+// Shares out whole things, such as buildings or percentage points, in proportion to the votes. Each
+// wish gets its share rounded down, and what's left goes to those that lost most in the rounding.
+pub fn share_out(things: Int, votes: Tally) -> Tally {
+  require things >= 0 and votes.total() > 0
+  require votes.parks >= 0 and votes.markets >= 0 and votes.fountains >= 0
+  claim result.total() == things
+
+  // No share is a whole thing away from the exact one.
+  claim every wish: Wish {
+    (result.get(wish) * votes.total() - things * votes.get(wish)).abs() < votes.total()
+  }
+
+  rounded = Tally.by(wish => things * votes.get(wish) / votes.total())
+  lost = Tally.by(wish => things * votes.get(wish) % votes.total())
+  spare = things - rounded.total()
+  prove spare * votes.total() == lost.total()
+  prove 0 <= spare <= 2
+  Tally.by(wish => rounded.get(wish) + if rank(lost, wish) < spare { 1 } else { 0 })
+}
+
+// How many wishes are ahead of this one, counting those that tie with it and are cheaper.
+fn rank(tally: Tally, wish: Wish) -> Int {
+  Wish.all.count(
+    other => tally.get(other) > tally.get(wish)
+      or (tally.get(other) == tally.get(wish) and Int(other) < Int(wish))
+  )
+}
+
+expect share_out(20, Tally { parks: 11, markets: 8, fountains: 6 })
+  == Tally { parks: 9, markets: 6, fountains: 5 }
+
+expect share_out(100, Tally { parks: 1, markets: 1, fountains: 1 })
+  == Tally { parks: 34, markets: 33, fountains: 33 }
+
+expect share_out(5, Tally { fountains: 2 }) == Tally { fountains: 5 }
+
+test "before any election, the founders' five wards would get just what they want" {
+  founded = compare(Game(1))
+  expect founded.is_forecast and founded.difference() == 0
+  expect founded.got == Tally { parks: 2, markets: 2, fountains: 1 }
+}
