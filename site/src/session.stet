@@ -1,0 +1,11 @@
+// The game that's being played, and all the ways to change it.
+import widgets/toasts
+import ./rules/game { Game }
+import ./rules/island { Plot }
+import ./words
+
+pub var current = Game(1)
+
+pub fn place(plot: Plot) {
+  @current.play(plot) catch refusal { toasts.show(words.refusal(refusal)) }
+}

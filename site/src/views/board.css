@@ -1,0 +1,40 @@
+.board { position: relative; width: 100%; aspect-ratio: 860 / 790; user-select: none; }
+.board > * { position: absolute; inset: 0; width: 100%; height: 100%; }
+.board > svg { overflow: visible; pointer-events: none; }
+.lots { will-change: transform; }
+
+.ripple { fill: none; stroke: #d3eeea; stroke-width: 2.5; stroke-dasharray: 46 22 12 30; stroke-linecap: round; }
+.shallows { fill: #c3e6e1; }
+.beach { fill: #fbf2d9; stroke: white; stroke-width: 4; }
+
+/* A plot that can take the tile in hand has a ring, and any other vacant plot has a dot. */
+.peg { fill: rgb(54 42 36 / 0.2); scale: 0.25; transition: scale 0.3s; }
+.peg.open { fill: rgb(255 255 255 / 0.6); stroke: rgb(54 42 36 / 0.3); stroke-width: 1.5; scale: 1; }
+
+.board .plot {
+  position: absolute;
+  width: 8.1%;
+  height: 10.2%;
+  min-width: 0;
+  min-height: 0;
+  padding: 0;
+  background: none;
+  translate: -50% -50%;
+  clip-path: polygon(50% 0, 100% 25%, 100% 75%, 50% 100%, 0 75%, 0 25%);
+  cursor: default;
+  touch-action: manipulation;
+  -webkit-tap-highlight-color: transparent;
+}
+
+.board .plot.open { cursor: pointer; }
+
+.board .plot:focus-visible {
+  outline: none;
+  background: radial-gradient(circle closest-side, transparent 86%, var(--ink) 88% 97%, transparent 99%);
+}
+
+@media (prefers-reduced-motion: no-preference) {
+  .built { animation: land 0.4s cubic-bezier(0.3, 1.6, 0.5, 1); }
+}
+
+@keyframes land { from { transform: translateY(-16px) scale(0.7); } }

@@ -1,0 +1,60 @@
+// The wards as they appear on the map.
+import ../drawing/bodies { Body, head_of }
+import ../drawing/geometry { center }
+import ../rules/wards { Ward, WardMap }
+
+// Where each ward's name is written, measured from its head.
+table name_offset(ward: Ward) -> (Int, Int) {
+  :adder     => (80, -8)
+  :bootlace  => (40, -52)
+  :conger    => (34, 62)
+  :dachshund => (-62, 68)
+  :earthworm => (-12, -66)
+}
+
+pub view Creatures(map: WardMap) {
+  for ward in Ward.all {
+    <g class="ward-{ward.name}">
+      <path class="body" d={Body(map, ward).path()}/>
+      <Head ward={ward}/>
+    </g>
+  }
+}
+
+view Head(ward: Ward) {
+  <g class="head" transform="translate({center(head_of(ward)).svg()})">
+    <Features ward={ward}/>
+    for x in [-10, 10] {
+      <g class="eye">
+        <circle cx={x} cy="-5" r="7.5"/><circle class="pupil" cx={x} cy="-4" r="3.4"/>
+      </g>
+    }
+    <text x={name_offset(ward).0} y={name_offset(ward).1}>{ward.title}</text>
+  </g>
+}
+
+view Features(ward: Ward) {
+  match ward {
+    :adder => {
+      <path class="tongue" d="M-8 12Q-22 22 -38 12m-9 3l9 -3l-5 -9"/>
+      <path d="M-12 9Q0 17 12 9"/>
+    }
+    :bootlace => {
+      <rect class="trim" x="-6" y="-50" width="12" height="24" rx="4" transform="rotate(62)"/>
+      <path d="M-11 12q4 -4 7 0t7 0t7 0"/>
+    }
+    :conger => {
+      <path class="trim" d="M-14 -26Q-4 -46 20 -42Q12 -34 16 -23Q2 -30 -14 -26Z"/>
+      <path class="teeth" d="M-13 9l4 8l4 -8l5 8l5 -8l4 8l4 -8Z"/>
+    }
+    :dachshund => {
+      <path
+        class="trim"
+        d="M-18 -21C-42 -22 -46 20 -33 20C-23 20 -22 -4 -18 -21ZM18 -23C42 -24 46 18 33 18C23 18 22 -6 18 -23Z"
+      />
+      <ellipse class="pupil" cy="8" rx="5.5" ry="4"/>
+      <path d="M-9 16Q-3 21 0 12Q3 21 9 16"/>
+    }
+    :earthworm => <path d="M-6 10Q1 18 8 10M-12 31Q14 36 32 6M-6 41Q20 46 38 16"/>
+  }
+}
