@@ -1,9 +1,17 @@
 import widgets/toasts
 import ./views/board { Board }
+import ./views/hand { Hand }
+import ./views/masthead { Masthead }
+import ./views/poll { Poll }
 
 view Page() {
-  <main class="light">
-    <div style.width="860px"><Board/></div>
+  <div class="page light">
+    <Masthead/>
+    <main>
+      <div class="column"><Hand/><Poll/></div>
+      <div class="map"><Board/></div>
+      <div class="column"></div>
+    </main>
     <toasts.ToastList/>
-  </main>
+  </div>
 }

@@ -1,6 +1,15 @@
 // Steps and questions that the page's tests share.
 import test_tabs { BrowserTab, css }
 
+// The first ten moves of a game in town 1. They leave these households in each ward:
+//
+//   Adder      Zellers (2 for parks), Novaks (2 for markets), Dunwoodys (2 for fountains)
+//   Bootlace   Twiggs (2 for parks), Mensahs (2 for markets), Fairweathers (3 for fountains)
+//   Conger     Budges and Yeos (4 for parks), Cobbolds and Fiddlers (3 for fountains)
+//   Dachshund  Pintos, Bagshaws and Bellwethers (8 for markets)
+//   Earthworm  Pembles and Larkins (7 for parks)
+pub const first_term: List<Int> = [48, 59, 79, 39, 58, 80, 38, 22, 31, 71]
+
 pub fn play(tab: BrowserTab, moves: [Int]) {
   for plot in moves { tab.click(css("#plot-{plot}")) }
 }

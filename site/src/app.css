@@ -1,0 +1,37 @@
+.page {
+  display: grid;
+  grid-template: auto 1fr / minmax(0, 110rem);
+  justify-content: center;
+  gap: 0.6rem;
+  min-height: 100dvh;
+  padding: 0.7rem 1.1rem 1rem;
+  background: var(--sea);
+  color: var(--ink);
+  overflow-x: clip;
+}
+
+main {
+  --side: clamp(17rem, 22vw, 22rem);
+  display: grid;
+  grid-template-columns: var(--side) minmax(0, 1fr) var(--side);
+  gap: 0.8rem;
+  align-items: start;
+  align-content: start;
+}
+
+.column { display: grid; grid-template-columns: minmax(0, 1fr); gap: 0.8rem; }
+.map { width: min(100%, max(32rem, (100dvh - 5.6rem) * 860 / 790)); margin-inline: auto; }
+
+/* Without room for three columns, the tile in hand comes first, then the map, and then the rest. */
+@media (max-width: 66rem) {
+  main { grid-template-columns: repeat(2, minmax(0, 1fr)); }
+  .column { display: contents; }
+  .column > :global(.hand) { order: -2; grid-column: 1 / -1; }
+  .map { order: -1; grid-column: 1 / -1; }
+}
+
+@media (max-width: 40rem) {
+  .page { padding-inline: 0.6rem; }
+  main { grid-template-columns: minmax(0, 1fr); }
+  .map { width: auto; margin-inline: -0.6rem; }
+}

@@ -1,0 +1,70 @@
+// The tile that's to be placed now, and those that follow it.
+import ../rules/town { Household }
+import ../rules/wishes { Wish }
+import ../session
+import ../words
+import ./sprites { TileIcon }
+
+pub view Hand() {
+  <section class="panel hand" aria-label="Your move">
+    if session.current.tile_in_hand() is some(tile) {
+      <div class="held">
+        <TileIcon tile={tile}/>
+        <div aria-live="polite">
+          match tile {
+            :house(household) => <HouseholdCard household={household}/>
+            :building(wish) => <BuildingCard wish={wish}/>
+          }
+        </div>
+      </div>
+      <Queue/>
+    } else {
+      <h2>"The town is finished"</h2>
+    }
+  </section>
+}
+
+view HouseholdCard(household: Household) {
+  <h2>"The {words.family(household)}"</h2>
+  <p class="wish-{household.wish.name}">
+    "{words.people(household.size)} for " <strong>{household.wish.plural}</strong>
+  </p>
+  <p class="note">"Choose any vacant plot."</p>
+}
+
+view BuildingCard(wish: Wish) {
+  order = session.current.orders.first() else return
+
+  <h2>"{order.ward.title}’s {wish.name}"</h2>
+  <p class="ward-{order.ward.name}">
+    if session.current.building_site() is some(ward) {
+      "Build it in " <strong>{ward.title}</strong>
+    } else {
+      "The ward is full, so build it anywhere"
+    }
+  </p>
+  <p class="note">"Neighbors who want it each gain a lodger, who votes."</p>
+}
+
+view Queue() {
+  live tiles = session.current.tiles_to_come()
+
+  <div class="queue">
+    <h3 class="note">
+      if not @tiles.is_empty() {
+        "Next in line"
+      } else if session.current.has_election_to_come() {
+        "After this move, the wards vote."
+      } else {
+        "This is the last move."
+      }
+    </h3>
+    <ol>
+      for at, tile in @tiles key at {
+        <li data-tip={words.tile(tile)}>
+          <TileIcon tile={tile}/><span class="sr-only">{words.tile(tile)}</span>
+        </li>
+      }
+    </ol>
+  </div>
+}

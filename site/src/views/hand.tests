@@ -1,0 +1,32 @@
+import test_tabs { css, open_tab }
+import ../helpers { first_term, label_of, play }
+
+with test_tabs
+
+test "the households arrive in the order that the line shows" {
+  tab = open_tab("/")
+  expect tab.is_visible("The Fairweathers") and tab.is_visible("3 people for fountains")
+  expect tab.is_visible("Election 1 of 4 in 10 turns")
+  line = tab.texts(css(".queue .sr-only"))
+  expect line.size == 9
+
+  play(tab, first_term[..9])
+  expect tab.is_visible("Election 1 of 4 in 1 turn") and tab.count(css(".turn.past")) == 9
+  expect tab.is_visible("After this move, the wards vote.")
+  for at, plot in first_term[1..9] { expect label_of(tab, plot).starts_with(line[at]) }
+}
+
+test "the winners' buildings come next, and each has to go in its own ward" {
+  tab = open_tab("/")
+  play(tab, first_term)
+  expect tab.is_visible("Adder’s park") and tab.is_visible("Build it in Adder")
+  expect tab.texts(css(".queue .sr-only"))[..4] == ["A fountain", "A park", "A market", "A park"]
+  expect tab.count(css(".peg.open")) == 17
+
+  play(tab, [90])
+  expect tab.is_visible("Adder voted for this building, so it goes in Adder.")
+  play(tab, [32])
+  expect label_of(tab, 32).starts_with("A park")
+  expect label_of(tab, 31).starts_with("The Larkins, 3 people for parks and a lodger")
+  expect tab.texts(css("#lot-31 .house")) == ["4"] and tab.count(css(".lots .heart")) == 2
+}

@@ -1,0 +1,23 @@
+.masthead { display: grid; grid-template-columns: 1fr minmax(0, 26rem) 1fr; align-items: center; gap: 0.3rem 1rem; }
+
+h1 {
+  margin: 0;
+  padding-bottom: 0.4rem;
+  font: italic 700 clamp(1.1rem, 2vw, 1.75rem)/1.2 var(--font-heading);
+  text-decoration: underline wavy #a53f5d 2px;
+  text-decoration-skip-ink: none;
+  text-underline-offset: 0.3em;
+  white-space: nowrap;
+}
+
+.calendar p { margin: 0; text-align: center; }
+.track { display: flex; align-items: center; gap: 2px; }
+.turn { flex: 1; height: 7px; border-radius: 4px; background: rgb(255 255 255 / 0.7); transition: background 0.3s; }
+.turn.past { background: var(--primary); }
+.ballot { display: flex; color: #3f7275; font-size: 1.15rem; }
+.ballot.past { color: var(--primary); }
+
+@media (max-width: 66rem) {
+  .masthead { grid-template-columns: 1fr auto; column-gap: 0; }
+  .calendar { order: 1; grid-column: 1 / -1; }
+}

@@ -1,0 +1,35 @@
+// The bar along the top, with the title and the calendar of turns and elections.
+import icons { Icon }
+import ../rules/arrivals { turn_count, turns_per_term }
+import ../session
+
+live turns_taken = session.current.turns_taken
+
+pub view Masthead() {
+  <header class="masthead">
+    <h1>"The Wriggling Wards"</h1>
+    <Calendar/>
+  </header>
+}
+
+view Calendar() {
+  <div class="calendar">
+    <p>
+      if session.current.has_election_to_come() {
+        turns_left = turns_per_term - @turns_taken % turns_per_term
+        "Election {session.current.elections.size + 1} of {arrivals.term_count} in "
+        <strong>{turns_left.with_noun("turn", "turns")}</strong>
+      } else {
+        "The last election is over"
+      }
+    </p>
+    <div class="track" aria-hidden="true">
+      for turn in 1..=turn_count {
+        <span class="turn" class.past={turn <= @turns_taken}></span>
+        if turn % turns_per_term == 0 {
+          <span class="ballot" class.past={turn <= @turns_taken}><Icon name={icons.vote}/></span>
+        }
+      }
+    </div>
+  </div>
+}

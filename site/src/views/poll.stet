@@ -1,0 +1,42 @@
+// How each ward would vote today. A bar's length is the ward's population.
+import ../rules/election
+import ../rules/wards { Ward }
+import ../rules/wishes { Tally, Wish }
+import ../session
+import ./sprites { TileIcon }
+
+live town = session.current.town
+live count = election.hold(@town)
+live largest = @count.tallies.map(tally => tally.total()).max() else 0
+
+pub view Poll() {
+  <section class="panel poll">
+    <h2>"If they voted today"</h2>
+    <ol>
+      for ward in Ward.all { <WardRow ward={ward} tally={@count.tally(ward)}/> }
+    </ol>
+    <p class="note">
+      "{@count.votes().total()} votes from {@town.residents()} residents. In a tie, parks beat markets, and both beat fountains."
+    </p>
+  </section>
+}
+
+view WardRow(ward: Ward, tally: Tally) {
+  <li class="ward-{ward.name}">
+    <span class="name">"{ward.title} " <b>"{tally.total()}"</b></span>
+    <span class="bar">
+      for wish in Wish.all if tally.get(wish) > 0 {
+        <span
+          class="votes wish-{wish.name}"
+          style.width="{100.0 * F64(tally.get(wish)) / F64(@largest)}%"
+        >
+          "{tally.get(wish)}" <span class="sr-only">" for {wish.plural} "</span>
+        </span>
+      }
+    </span>
+    <span class="leader">
+      <TileIcon tile={:building(tally.winner())}/>
+      <span class="sr-only">"{tally.winner().plural} win"</span>
+    </span>
+  </li>
+}

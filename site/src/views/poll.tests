@@ -1,0 +1,15 @@
+import test_tabs { css, open_tab }
+import ../helpers { first_term, play }
+
+test "the poll and the halls' flags show how each ward would vote" with test_tabs {
+  tab = open_tab("/")
+  play(tab, first_term)
+  expect tab.texts(css(".poll .name"))
+    == ["Adder 6", "Bootlace 7", "Conger 7", "Dachshund 8", "Earthworm 7"]
+  expect tab.texts(css(".poll .ward-conger .votes")) == ["4 for parks", "3 for fountains"]
+  expect tab.attribute(css(".poll .ward-conger .votes.wish-park"), "style")?.contains("50%") == true
+  expect tab.texts(css(".poll .leader"))
+    == ["parks win", "fountains win", "parks win", "markets win", "parks win"]
+  expect tab.texts(css(".poll .note"))[0].starts_with("35 votes from 35 residents.")
+  expect tab.count(css("#lot-29 .hall.wish-fountain, #lot-85 .hall.wish-market")) == 2
+}
