@@ -1,7 +1,9 @@
 // How the page describes things in the town.
+import ./rules/comparison { Comparison }
 import ./rules/game { Refusal }
 import ./rules/island { Plot }
 import ./rules/town { Household, Tile, Town }
+import ./rules/wishes { Tally, Wish }
 
 pub fn people(count: Int) -> Text { count.with_noun("person", "people") }
 
@@ -32,4 +34,19 @@ pub fn refusal(reason: Refusal) -> Text {
     :outside(ward) => "{ward.title} voted for this building, so it goes in {ward.title}."
     :game_over => "The town is finished."
   }
+}
+
+// Such as "3 parks, 1 market and 1 fountain". Only the counts above zero are mentioned.
+pub fn buildings(counts: Tally) -> Text {
+  present = Wish.all.filter(wish => counts.get(wish) > 0)
+  var parts = present.map(wish => counts.get(wish).with_noun(wish.name, wish.plural))
+  last = parts.pop() else return "nothing"
+  if parts.is_empty() { last } else { "{parts.join(", ")} and {last}" }
+}
+
+pub fn verdict(outcome: Comparison) -> Text {
+  if outcome.difference() == 0 { return "The two towns have the same buildings." }
+  extra = Tally.by(wish => outcome.surplus(wish))
+  missing = Tally.by(wish => -outcome.surplus(wish))
+  "That’s {buildings(extra)} in place of {buildings(missing)}."
 }
