@@ -2,7 +2,7 @@
 //
 // A body has a thickness from 0 to 1 on each hexagon, and its outline is a contour line. So as the
 // thicknesses change a little at a time, the outline flows from one shape to the next.
-import ../rules/island { Hex, hex_of, plots }
+import ../rules/island { Hex, hex_of, neighbors, plots }
 import ../rules/wards { Ward, WardMap }
 import ./geometry { Point, center }
 
@@ -39,8 +39,46 @@ pub fn Body.new(map: WardMap, ward: Ward) -> Body {
 
 fn Body.covers(self, hex: Hex) -> Bool { @thickness[cell(hex)] > contour }
 
-pub fn Body.path(self) -> Text {
-  @outlines().map(outline => geometry.rounded_path(outline)).join("")
+pub fn at_rest(map: WardMap) -> List<Body> { Ward.all.map(ward => Body(map, ward)) }
+
+// Brings the five bodies a step nearer to the map. A ward only spreads onto a plot from one that it
+// already covers, so a corridor is seen to reach out.
+pub fn creep(edit bodies: List<Body>, map: WardMap, step: F64) {
+  within_reach = plots.filter(plot => {
+    ward = map.owners[plot]
+    neighbors(plot).any(next => map.owners[next] == ward and bodies[Int(ward)].covers(hex_of(next)))
+  })
+
+  for edit body in bodies {
+    for plot in within_reach {
+      edit thickness = body.thickness[cell(hex_of(plot))]
+      change = if map.owners[plot] == body.ward { step } else { -step }
+      thickness = (thickness + change).clamp(0.0, 1.0)
+    }
+  }
+}
+
+// A wave that runs through the whole map, so that neighboring wards bend together.
+pub data Shiver { size: F64 = 0.0, phase: F64 = 0.0 }
+
+// It builds up quickly while the wards are moving, and dies away afterward.
+pub fn Shiver.advance(edit self, seconds: F64, is_moving: Bool) {
+  growth = if is_moving { 24.0 } else { -6.0 }
+  @size = (@size + growth * seconds).clamp(0.0, 4.5)
+  @phase += 11.0 * seconds
+}
+
+fn Shiver.shake(self, point: Point) -> Point {
+  Point {
+    x: point.x + @size * (@phase + point.y / 24.0).sin(),
+    y: point.y + @size * (@phase + point.x / 24.0).cos(),
+  }
+}
+
+pub fn Body.path(self, shiver: Shiver) -> Text {
+  @outlines()
+    .map(outline => geometry.rounded_path(outline.map(corner => shiver.shake(corner))))
+    .join("")
 }
 
 // The corners of each closed line around the body.

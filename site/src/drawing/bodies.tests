@@ -30,4 +30,20 @@ test "a ward has one outline, which goes around its own plots and no others" (ho
   }
 }
 
+test "the bodies settle on the latest map, even if it changes while they're moving" (
+  first: List<Plot>,
+  second: List<Plot>,
+) {
+  (passing, latest) = (map_for(first), map_for(second))
+  var bodies = at_rest(WardMap())
+  for _ in 0..3 { creep(edit bodies, passing, 0.4) }
+  for _ in 0..2 * plot_count {
+    if bodies == at_rest(latest) { break }
+    creep(edit bodies, latest, 0.4)
+    expect bodies.all(body => not body.outlines().is_empty())
+  }
+
+  expect bodies == at_rest(latest)
+}
+
 expect Ward.all.all(ward => island.plot_at(head_of(ward)) is none)

@@ -1,7 +1,10 @@
 // The wards as they appear on the map.
-import ../drawing/bodies { Body, head_of }
+import ../drawing/bodies { Shiver, head_of }
 import ../drawing/geometry { center }
 import ../rules/wards { Ward, WardMap }
+
+// How much thicker a ward gets each second, on a plot that it's taking.
+const creep_speed = 5.0
 
 // Where each ward's name is written, measured from its head.
 table name_offset(ward: Ward) -> (Int, Int) {
@@ -13,10 +16,32 @@ table name_offset(ward: Ward) -> (Int, Int) {
 }
 
 pub view Creatures(map: WardMap) {
-  for ward in Ward.all {
-    <g class="ward-{ward.name}">
-      <path class="body" d={Body(map, ward).path()}/>
-      <Head ward={ward}/>
+  var shapes = bodies.at_rest(map)
+  var shiver = Shiver {}
+
+  task wriggle {
+    restart on map
+
+    settled = bodies.at_rest(map)
+    if Window.matches_media("(prefers-reduced-motion: reduce)") {
+      @shapes = settled
+      return
+    }
+
+    var last_frame = await Window.next_frame()
+    while @shapes != settled or @shiver.size > 0.0 {
+      now = await Window.next_frame()
+      seconds = (now - last_frame) / 1000.0
+      last_frame = now
+      bodies.creep(edit @shapes, map, creep_speed * seconds)
+      @shiver.advance(seconds, is_moving: @shapes != settled)
+    }
+  }
+
+  for body in @shapes key body.ward {
+    <g class="ward-{body.ward.name}">
+      <path class="body" d={body.path(@shiver)}/>
+      <Head ward={body.ward}/>
     </g>
   }
 }
