@@ -1,4 +1,5 @@
 import widgets/toasts
+import widgets/tooltips
 import ./session
 import ./views/board { Board }
 import ./views/desk { Desk }
@@ -16,5 +17,6 @@ view Page() {
       <div class="column"><TwoTowns outcome={session.outcome}/></div>
     </main>
     <toasts.ToastList/>
+    <tooltips.Tooltips/>
   </div>
 }

@@ -11,6 +11,10 @@
 .peg { fill: rgb(54 42 36 / 0.2); scale: 0.25; transition: scale 0.3s; }
 .peg.open { fill: rgb(255 255 255 / 0.6); stroke: rgb(54 42 36 / 0.3); stroke-width: 1.5; scale: 1; }
 
+.planned { opacity: 0.7; transform: translateY(-4px); }
+.pencil circle { fill: var(--ward); }
+.pencil path { fill: none; stroke: var(--ward-ink); stroke-width: 2.4; stroke-dasharray: 5 6; stroke-linecap: round; }
+
 .board .plot {
   position: absolute;
   width: 8.1%;

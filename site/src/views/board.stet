@@ -1,8 +1,11 @@
 // The map of the island. It's in three layers, so that a browser can repaint one without the
 // others.
+import ../aim
+import ../drawing/bodies { Body, Shiver }
 import ../drawing/geometry { coastline, move_to, plot_center }
 import ../rules/election
 import ../rules/island { Plot, plots }
+import ../rules/wards { Ward, WardMap }
 import ../session
 import ../words
 import ./creatures { Creatures }
@@ -16,7 +19,7 @@ const height = 790.0
 const view_box = "{left} {top} {width} {height}"
 
 live town = session.current.town
-live poll = election.hold(@town)
+live poll = election.hold(aim.shown_town)
 
 pub view Board() {
   <div class="board">
@@ -27,6 +30,7 @@ pub view Board() {
       <Creatures map={@town.map}/>
     </svg>
     <svg class="lots" viewBox={view_box} aria-hidden="true">
+      if aim.preview is some(planned) { <PencilMarks planned={planned.map}/> }
       for plot in plots { <Lot plot={plot}/> }
     </svg>
     <div role="group" aria-label="The island">
@@ -35,15 +39,30 @@ pub view Board() {
   </div>
 }
 
+// Where the clerk would move the boundaries. Each plot that would change hands has a dab of its new
+// ward's color.
+view PencilMarks(planned: WardMap) {
+  for ward in Ward.all {
+    gained = plots.filter(plot => planned.owners[plot] == ward and @town.ward_of(plot) != ward)
+    if gained.is_empty() { continue }
+    <g class="pencil ward-{ward.name}">
+      for plot in gained { <circle id="dab-{plot}" transform={move_to(plot)} r="24"/> }
+      <path d={Body(planned, ward).path(Shiver {})}/>
+    </g>
+  }
+}
+
 view Lot(plot: Plot) {
+  live stage: Literal = if @town.lots[plot] is :vacant { "planned" } else { "built" }
+
   <g id="lot-{plot}" transform={move_to(plot)}>
-    match @town.lots[plot] {
+    match aim.shown_town.lots[plot] {
       :vacant => <circle class="peg" class.open={session.current.objection_to(plot) is none} r="9"/>
       :hall => <Hall leader={@poll.winner(@town.ward_of(plot))}/>
-      :built(:house(household)) => <g class="built">
-        <House household={household} residents={@town.residents_at(plot)}/>
+      :built(:house(household)) => <g class={@stage}>
+        <House household={household} residents={aim.shown_town.residents_at(plot)}/>
       </g>
-      :built(:building(wish)) => <g class="built"><Building wish={wish}/></g>
+      :built(:building(wish)) => <g class={@stage}><Building wish={wish}/></g>
     }
   </g>
 }
@@ -56,6 +75,10 @@ view PlotButton(plot: Plot) {
     style.top="{(plot_center(plot).y - top) / height * 100.0}%"
     class.open={session.current.objection_to(plot) is none}
     aria-label={words.lot(@town, plot)}
-    on.click={session.place(plot)}
+    data-tip={if @town.lots[plot] is :vacant { none } else { words.lot(@town, plot) }}
+    on.pointerenter={if not event.touch { aim.point_at(plot) }}
+    on.pointerleave={if not event.touch { aim.leave(plot) }}
+    on.blur={aim.leave(plot)}
+    on.click={aim.choose(plot, is_touch: event.touch)}
   ></button>
 }

@@ -7,6 +7,9 @@
 .queue ol { display: flex; }
 .queue li { --icon-size: 112%; flex: 0 1 1.9rem; min-width: 0; }
 
+@media (hover: hover) { .for-finger { display: none; } }
+@media (hover: none) { .for-mouse { display: none; } }
+
 @media (max-width: 66rem) and (min-width: 40rem) {
   .panel.hand { grid-template-columns: 1fr 1fr; align-items: center; }
   .queue { border: 0; }

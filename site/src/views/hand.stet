@@ -29,7 +29,8 @@ view HouseholdCard(household: Household) {
   <p class="wish-{household.wish.name}">
     "{words.people(household.size)} for " <strong>{household.wish.plural}</strong>
   </p>
-  <p class="note">"Choose any vacant plot."</p>
+  <p class="note for-mouse">"Point at a plot to try it, and click to move them in."</p>
+  <p class="note for-finger">"Tap a plot to try it, and again to move them in."</p>
 }
 
 view BuildingCard(wish: Wish) {

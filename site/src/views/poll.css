@@ -1,3 +1,5 @@
+.penciled { outline: 2px dashed #b9a886; outline-offset: -6px; }
+
 ol { display: grid; gap: 0.1rem; }
 li { --icon-size: 1.8rem; display: grid; grid-template-columns: 6.6rem 1fr auto; align-items: center; gap: 0.4rem; }
 

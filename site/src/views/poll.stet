@@ -1,17 +1,19 @@
 // How each ward would vote today. A bar's length is the ward's population.
+import ../aim
 import ../rules/election
 import ../rules/wards { Ward }
 import ../rules/wishes { Tally, Wish }
-import ../session
 import ./sprites { TileIcon }
 
-live town = session.current.town
+live town = aim.shown_town
 live count = election.hold(@town)
 live largest = @count.tallies.map(tally => tally.total()).max() else 0
 
 pub view Poll() {
-  <section class="panel poll">
-    <h2>"If they voted today"</h2>
+  <section class="panel poll" class.penciled={aim.preview is not none}>
+    <h2>
+      if aim.preview is none { "If they voted today" } else { "If you built there" }
+    </h2>
     <ol>
       for ward in Ward.all { <WardRow ward={ward} tally={@count.tally(ward)}/> }
     </ol>
