@@ -1,13 +1,27 @@
-// The game that's being played, and all the ways to change it.
+// The game that's being played, which is saved in the browser, and all the ways to change it.
+import storage
 import widgets/toasts
 import ./rules/comparison
-import ./rules/game { Game }
 import ./rules/island { Plot }
+import ./rules/ledger { Ledger }
 import ./words
 
-pub var current = Game(1)
+live saved =
+  storage.slot("game", Ledger { number: 1, commission: :fountains }, from_text: ledger.parse)
+
+pub live record = @saved.value
+pub live current = @record.replay() else panic("a move was saved that isn't allowed")
 pub live outcome = comparison.compare(@current)
 
 pub fn place(plot: Plot) {
-  @current.play(plot) catch refusal { toasts.show(words.refusal(refusal)) }
+  if @current.objection_to(plot) is some(refusal) {
+    return toasts.show(words.refusal(refusal), duration: 3s)
+  }
+
+  @saved.set(Ledger { ..@record, moves: @record.moves + [plot] })
+}
+
+pub fn undo() {
+  if @record.moves.is_empty() { return }
+  @saved.set(Ledger { ..@record, moves: @record.moves[..@record.moves.size - 1] })
 }

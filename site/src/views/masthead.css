@@ -10,6 +10,10 @@ h1 {
   white-space: nowrap;
 }
 
+.buttons { display: flex; justify-content: end; }
+.buttons button { padding-inline: 0.6rem; color: var(--ink); white-space: nowrap; }
+.buttons button:disabled { opacity: 0.4; }
+
 .calendar p { margin: 0; text-align: center; }
 .track { display: flex; align-items: center; gap: 2px; }
 .turn { flex: 1; height: 7px; border-radius: 4px; background: rgb(255 255 255 / 0.7); transition: background 0.3s; }

@@ -9,6 +9,16 @@ pub view Masthead() {
   <header class="masthead">
     <h1>"The Wriggling Wards"</h1>
     <Calendar/>
+    <div class="buttons">
+      <button
+        class="ghost"
+        aria-label="Undo"
+        disabled={session.record.moves.is_empty()}
+        on.click={session.undo()}
+      >
+        <Icon name={icons.undo_2}/><span class="wide-only">"Undo"</span>
+      </button>
+    </div>
   </header>
 }
 

@@ -1,0 +1,32 @@
+// What's saved of a game. It's only the moves, so the town is always rebuilt by the rules, and no
+// saved text can bring in a map that the clerk didn't draw.
+import json { Json }
+import ./arrivals { TownNumber }
+import ./commissions { Commission }
+import ./game { Game }
+import ./island { Plot }
+
+pub data Ledger { number: TownNumber, commission: Commission, moves: List<Plot> = [] }
+pub Ledger is Json
+
+// Returns none if one of the moves isn't allowed.
+pub fn Ledger.replay(self) -> Game? {
+  var played = Game(@number)
+  for plot in @moves {
+    played.play(plot) catch _ { return none }
+  }
+
+  played
+}
+
+// Returns none unless the text is a game that could have been played.
+pub fn parse(text: Str) -> Ledger? {
+  saved = try json.try_decode<Ledger>(text)
+  if saved.replay() is none { none } else { saved }
+}
+
+expect parse(`{"number":3,"commission":"markets","moves":[45]}`)
+  == Ledger { number: 3, commission: :markets, moves: [45] }
+
+expect parse(`{"number":3,"commission":"markets","moves":[45,45]}`) is none
+expect parse(`{"number":3,"commission":"markets","moves":[91]}`) is none

@@ -1,0 +1,37 @@
+import test_tabs { css, open_blank_tab, open_tab }
+import ./helpers { first_term, label_of, play }
+
+with test_tabs
+
+test "a game is still there after a reload, and can be undone to its start" {
+  tab = open_tab("/")
+  start = tab.texts(css("main"))
+  play(tab, first_term[..3])
+  played = tab.texts(css("main"))
+  tab.reload()
+  expect tab.texts(css("main")) == played and played != start
+  for _ in 0..3 { tab.click("Undo") }
+  expect tab.texts(css("main")) == start and tab.is_disabled("Undo")
+}
+
+test "two tabs take turns in the same game" {
+  (one, other) = (open_tab("/"), open_tab("/"))
+  play(one, [45])
+  play(other, [45, 44])
+  expect label_of(one, 45).starts_with("The Fairweathers")
+  expect label_of(one, 44).starts_with("The Cobbolds")
+}
+
+test "a saved game that breaks the rules gives way to a new one" {
+  tab = open_blank_tab()
+  tab.store(:local, "game", `{"number":1,"commission":"fountains","moves":[45,2]}`)
+  tab.visit("/")
+  expect tab.is_visible("Election 1 of 4 in 10 turns")
+}
+
+test "the game goes on when the browser has no room to save it" {
+  tab = open_tab("/")
+  tab.set_storage_full(true)
+  play(tab, [45, 44])
+  expect tab.is_visible("Election 1 of 4 in 8 turns")
+}
