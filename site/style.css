@@ -14,6 +14,7 @@
 }
 
 body { background: var(--sea); color: var(--ink); }
+dialog { background: var(--paper); color: var(--ink); }
 
 .wish-park { --wish: #3c9a4a; --wish-ink: #26702f; }
 .wish-market { --wish: #e2572b; --wish-ink: #b53d15; }

@@ -1,10 +1,13 @@
 import widgets/toasts
 import widgets/tooltips
+import ./dialogs
 import ./session
 import ./views/board { Board }
 import ./views/desk { Desk }
+import ./views/goals { CommissionPanel }
 import ./views/hand { Hand }
 import ./views/masthead { Masthead }
+import ./views/new_town { NewTown }
 import ./views/poll { Poll }
 import ./views/two_towns { TwoTowns }
 
@@ -14,8 +17,13 @@ view Page() {
     <main>
       <div class="column"><Hand/><Poll/><Desk/></div>
       <div class="map"><Board/></div>
-      <div class="column"><TwoTowns outcome={session.outcome}/></div>
+      <div class="column"><CommissionPanel/><TwoTowns outcome={session.outcome}/></div>
     </main>
+    if dialogs.showing is some(showing) {
+      match showing {
+        :new_town => <NewTown on.close={dialogs.close()}/>
+      }
+    }
     <toasts.ToastList/>
     <tooltips.Tooltips/>
   </div>

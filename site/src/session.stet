@@ -1,6 +1,8 @@
 // The game that's being played, which is saved in the browser, and all the ways to change it.
 import storage
 import widgets/toasts
+import ./rules/arrivals { TownNumber }
+import ./rules/commissions { Commission }
 import ./rules/comparison
 import ./rules/island { Plot }
 import ./rules/ledger { Ledger }
@@ -24,4 +26,8 @@ pub fn place(plot: Plot) {
 pub fn undo() {
   if @record.moves.is_empty() { return }
   @saved.set(Ledger { ..@record, moves: @record.moves[..@record.moves.size - 1] })
+}
+
+pub fn start(number: TownNumber, commission: Commission) {
+  @saved.set(Ledger { number, commission })
 }

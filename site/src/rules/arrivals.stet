@@ -9,7 +9,8 @@ pub const turns_per_term = 10
 pub const term_count = 4
 pub const turn_count = turns_per_term * term_count
 
-pub type TownNumber = Int where 1 <= it <= 9999, "Choose a number from 1 to 9999."
+pub const town_count = 9999
+pub type TownNumber = Int where 1 <= it <= town_count
 
 // The founders are already there, one household to a ward. The newcomers are the player's to place.
 pub data Arrivals { founders: List<(Plot, Household)>, newcomers: List<Household> }

@@ -14,8 +14,10 @@ h1 {
 .buttons button { padding-inline: 0.6rem; color: var(--ink); white-space: nowrap; }
 .buttons button:disabled { opacity: 0.4; }
 
-.calendar p { margin: 0; text-align: center; }
-.track { display: flex; align-items: center; gap: 2px; }
+.calendar { display: grid; grid-template-columns: 1fr auto; align-items: baseline; }
+.calendar p { margin: 0; }
+.town { font: italic 700 0.95rem var(--font-heading); }
+.track { grid-column: 1 / -1; display: flex; align-items: center; gap: 2px; }
 .turn { flex: 1; height: 7px; border-radius: 4px; background: rgb(255 255 255 / 0.7); transition: background 0.3s; }
 .turn.past { background: var(--primary); }
 .ballot { display: flex; color: #3f7275; font-size: 1.15rem; }

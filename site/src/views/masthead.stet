@@ -1,5 +1,6 @@
 // The bar along the top, with the title and the calendar of turns and elections.
 import icons { Icon }
+import ../dialogs
 import ../rules/arrivals { turn_count, turns_per_term }
 import ../session
 
@@ -18,12 +19,16 @@ pub view Masthead() {
       >
         <Icon name={icons.undo_2}/><span class="wide-only">"Undo"</span>
       </button>
+      <button class="ghost" aria-label="New town" on.click={dialogs.show(:new_town)}>
+        <Icon name={icons.map}/><span class="wide-only">"New town"</span>
+      </button>
     </div>
   </header>
 }
 
 view Calendar() {
   <div class="calendar">
+    <p class="town">{arrivals.town_name(session.record.number)}</p>
     <p>
       if session.current.has_election_to_come() {
         turns_left = turns_per_term - @turns_taken % turns_per_term

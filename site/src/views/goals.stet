@@ -1,0 +1,62 @@
+// The player's commission, and how each of its goals stands.
+import ../rules/commissions { Goal }
+import ../rules/comparison { Comparison }
+import ../rules/wishes { Tally }
+import ../session
+
+live commission = session.record.commission
+live content = session.current.town.content_households()
+live won = session.current.buildings_won()
+
+pub view CommissionPanel() {
+  <section class="panel commission">
+    <div>
+      <h2>{@commission.title}</h2>
+      <p class="note">{@commission.request}</p>
+    </div>
+    <Goals/>
+    <p class="note">"To please a household, have its wish next door."</p>
+  </section>
+}
+
+pub view Goals() {
+  <ul class="goals">
+    for at, goal in @commission.goals() key at {
+      is_met = not session.outcome.is_forecast and goal.is_met(session.outcome, @content)
+      <li class.met={is_met}>
+        <Rosette label={if is_met { "Met" } else { "Not met" }}/>
+        <span class="aim">{describe(goal)}</span>
+        <span class="note">{progress(goal, session.outcome, @won, @content)}</span>
+      </li>
+    }
+  </ul>
+}
+
+fn describe(goal: Goal) -> Text {
+  match goal {
+    :most_built(wish) => "Put {wish.plural} in the lead"
+    :at_least(count, wish) => "Win {count} {wish.plural}"
+    :differ_by_at_most(0) => "Match the two towns"
+    :differ_by_at_most(count) => "Get within {count.with_noun("building", "buildings")}"
+    :content(households) => "Please {households} households"
+  }
+}
+
+fn progress(goal: Goal, outcome: Comparison, buildings: Tally, pleased: Int) -> Text {
+  match goal {
+    :most_built(wish) if buildings.lead(wish) > 0 => "{buildings.lead(wish)} ahead"
+    :most_built(wish) if buildings.lead(wish) < 0 => "{-buildings.lead(wish)} behind"
+    :most_built(_) => "level"
+    :at_least(count, wish) => "{buildings.get(wish)} of {count}"
+    :differ_by_at_most(_) => "{outcome.difference()} off"
+    :content(households) => "{pleased} of {households}"
+  }
+}
+
+view Rosette(label: Str) {
+  <svg class="rosette" viewBox="-14 -13 28 34" role="img" aria-label={label}>
+    <path d="M-7 4L-11 19L-5 17L-2 21L0 8L2 21L5 17L11 19L7 4Z"/>
+    <circle class="frill" r="8.5"/>
+    <circle class="button-top" r="5.5"/>
+  </svg>
+}

@@ -1,0 +1,34 @@
+import test_tabs { css, open_tab }
+import ../helpers { play }
+
+with test_tabs
+
+test "a new town has the chosen number and commission, and none of the old moves" {
+  tab = open_tab("/")
+  play(tab, [45])
+  tab.click("New town")
+  tab.click(css("#choose-markets"))
+  tab.type("Town number", "77")
+  expect tab.texts(css("output")) == ["Nether Dither"]
+  tab.click("Found it")
+  tab.reload()
+  expect tab.texts(css(".calendar .town")) == ["Nether Dither"]
+  expect tab.is_visible("Election 1 of 4 in 10 turns")
+  expect tab.texts(css(".goals .aim"))
+    == ["Put markets in the lead", "Win 13 markets", "Please 30 households"]
+}
+
+test "a bad number or a change of mind leaves the game as it was" {
+  tab = open_tab("/")
+  play(tab, [45])
+  tab.click("New town")
+  for typed in ["", "0", "10000", "seven"] {
+    tab.type("Town number", typed)
+    expect tab.is_disabled("Found it") and tab.is_visible("Choose from 1 to 9999.")
+    tab.press("enter")
+  }
+
+  tab.click(css("#choose-fairness"))
+  tab.click("Cancel")
+  expect tab.is_visible("Election 1 of 4 in 9 turns") and tab.is_visible("The Fountain Plot")
+}
