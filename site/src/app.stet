@@ -4,6 +4,7 @@ import ./dialogs
 import ./session
 import ./views/board { Board }
 import ./views/desk { Desk }
+import ./views/gazette { Gazette }
 import ./views/goals { CommissionPanel }
 import ./views/hand { Hand }
 import ./views/masthead { Masthead }
@@ -21,6 +22,7 @@ view Page() {
     </main>
     if dialogs.showing is some(showing) {
       match showing {
+        :gazette(index) => <Gazette index={index} on.close={dialogs.close()}/>
         :new_town => <NewTown on.close={dialogs.close()}/>
       }
     }

@@ -1,9 +1,24 @@
 // Which dialog is open. There's never more than one.
 
-pub type Dialog = | new_town
+pub type Dialog = new_town | gazette(index: Int)
 
 pub var showing: Dialog? = none
+pub live is_news_on_its_way = announce.running
 
-pub fn show(dialog: Dialog) { @showing = dialog }
+pub fn show(dialog: Dialog) {
+  announce.stop()
+  @showing = dialog
+}
 
-pub fn close() { @showing = none }
+// Gives the wards a moment to finish wriggling before the dialog covers them.
+pub action announce(dialog: Dialog) {
+  restart if running
+
+  await sleep(900ms)
+  @showing = dialog
+}
+
+pub fn close() {
+  announce.stop()
+  @showing = none
+}

@@ -1,5 +1,5 @@
 // Steps and questions that the page's tests share.
-import test_tabs { BrowserTab, css }
+import test_tabs { BrowserTab, css, wait }
 
 // The first ten moves of a game in town 1. They leave these households in each ward:
 //
@@ -16,4 +16,12 @@ pub fn play(tab: BrowserTab, moves: [Int]) {
 
 pub fn label_of(tab: BrowserTab, plot: Int) -> Text {
   tab.attribute(css("#plot-{plot}"), "aria-label") else panic("a plot has no label")
+}
+
+// Waits for the dialog that follows an election, closes it, and returns what it said.
+pub fn read_the_news(tab: BrowserTab) -> ignorable Text {
+  wait(1s)
+  said = tab.texts(css("dialog"))[0]
+  tab.click("Back to town")
+  said
 }

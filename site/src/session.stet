@@ -1,6 +1,7 @@
 // The game that's being played, which is saved in the browser, and all the ways to change it.
 import storage
 import widgets/toasts
+import ./dialogs
 import ./rules/arrivals { TownNumber }
 import ./rules/commissions { Commission }
 import ./rules/comparison
@@ -8,23 +9,31 @@ import ./rules/island { Plot }
 import ./rules/ledger { Ledger }
 import ./words
 
-live saved =
-  storage.slot("game", Ledger { number: 1, commission: :fountains }, from_text: ledger.parse)
+live saved = storage.slot(
+  "game",
+  Ledger { number: 1, commission: :fountains },
+  from_text: ledger.parse,
+  on.outside_change: dialogs.close(),
+)
 
 pub live record = @saved.value
 pub live current = @record.replay() else panic("a move was saved that isn't allowed")
 pub live outcome = comparison.compare(@current)
 
 pub fn place(plot: Plot) {
+  if dialogs.is_news_on_its_way { return }
   if @current.objection_to(plot) is some(refusal) {
     return toasts.show(words.refusal(refusal), duration: 3s)
   }
 
+  elections_held = @current.elections.size
   @saved.set(Ledger { ..@record, moves: @record.moves + [plot] })
+  if @current.elections.size > elections_held { dialogs.announce(:gazette(elections_held)) }
 }
 
 pub fn undo() {
   if @record.moves.is_empty() { return }
+  dialogs.close()
   @saved.set(Ledger { ..@record, moves: @record.moves[..@record.moves.size - 1] })
 }
 

@@ -1,5 +1,5 @@
 import test_tabs { css, open_tab }
-import ../helpers { first_term, label_of, play }
+import ../helpers { first_term, label_of, play, read_the_news }
 
 with test_tabs
 
@@ -19,6 +19,7 @@ test "the households arrive in the order that the line shows" {
 test "the winners' buildings come next, and each has to go in its own ward" {
   tab = open_tab("/")
   play(tab, first_term)
+  read_the_news(tab)
   expect tab.is_visible("Adder’s park") and tab.is_visible("Build it in Adder")
   expect tab.texts(css(".queue .sr-only"))[..4] == ["A fountain", "A park", "A market", "A park"]
   expect tab.count(css(".peg.open")) == 17

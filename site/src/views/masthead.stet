@@ -38,13 +38,25 @@ view Calendar() {
         "The last election is over"
       }
     </p>
-    <div class="track" aria-hidden="true">
+    <div class="track">
       for turn in 1..=turn_count {
         <span class="turn" class.past={turn <= @turns_taken}></span>
         if turn % turns_per_term == 0 {
-          <span class="ballot" class.past={turn <= @turns_taken}><Icon name={icons.vote}/></span>
+          <BallotBox number={turn / turns_per_term}/>
         }
       }
     </div>
   </div>
+}
+
+view BallotBox(number: Int) {
+  <button
+    class="plain ballot"
+    aria-label="Results of election {number}"
+    data-tip="Results of election {number}"
+    disabled={number > session.current.elections.size}
+    on.click={dialogs.show(:gazette(number - 1))}
+  >
+    <Icon name={icons.vote}/>
+  </button>
 }

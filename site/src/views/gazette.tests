@@ -1,0 +1,52 @@
+import test_tabs { css, open_tab, wait }
+import ../helpers { first_term, label_of, play, read_the_news }
+
+with test_tabs
+
+test "the paper reports each ward's votes, and they add up" {
+  tab = open_tab("/")
+  play(tab, first_term)
+  wait(1s)
+  expect tab.texts(css("dialog td"))
+      .filter(cell => not cell.is_empty())
+      .chunks(5)
+      .map(cells => cells.join(" "))
+    == [
+      "Adder 2 2 2 6",
+      "Bootlace 2 2 3 7",
+      "Conger 4 0 3 7",
+      "Dachshund 0 8 0 8",
+      "Earthworm 7 0 0 7",
+      "Whole town 15 12 8 35",
+    ]
+  expect tab.texts(css(".winners li"))[..2] == ["Adder chose a park", "Bootlace chose a fountain"]
+  expect tab.is_visible("Adder was tied, and the treasurer found a park cheaper.")
+}
+
+test "an old paper can be read again, and later lodgers don't change it" {
+  tab = open_tab("/")
+  expect tab.is_disabled("Results of election 1")
+  play(tab, first_term)
+  paper = read_the_news(tab)
+  play(tab, [32])
+  tab.click("Results of election 1")
+  expect read_the_news(tab) == paper
+}
+
+test "a hasty click doesn't place a building before the results are out" {
+  tab = open_tab("/")
+  play(tab, first_term + [32])
+  expect label_of(tab, 32).starts_with("Vacant")
+}
+
+test "undoing the tenth move calls off the election and its paper" {
+  tab = open_tab("/")
+  play(tab, first_term)
+  tab.click("Undo")
+  expect tab.is_visible("Election 1 of 4 in 1 turn")
+  wait(2s)
+  play(tab, [0])
+  expect tab.count(css("dialog")) == 0
+  wait(1s)
+  expect tab.count(css("dialog")) == 1
+}
