@@ -10,6 +10,7 @@ import ./views/hand { Hand }
 import ./views/masthead { Masthead }
 import ./views/new_town { NewTown }
 import ./views/poll { Poll }
+import ./views/report { Report }
 import ./views/two_towns { TwoTowns }
 
 view Page() {
@@ -23,6 +24,7 @@ view Page() {
     if dialogs.showing is some(showing) {
       match showing {
         :gazette(index) => <Gazette index={index} on.close={dialogs.close()}/>
+        :report => <Report on.close={dialogs.close()}/>
         :new_town => <NewTown on.close={dialogs.close()}/>
       }
     }

@@ -3,7 +3,7 @@ import storage
 import widgets/toasts
 import ./dialogs
 import ./rules/arrivals { TownNumber }
-import ./rules/commissions { Commission }
+import ./rules/commissions { Commission, Goal }
 import ./rules/comparison
 import ./rules/island { Plot }
 import ./rules/ledger { Ledger }
@@ -20,6 +20,11 @@ pub live record = @saved.value
 pub live current = @record.replay() else panic("a move was saved that isn't allowed")
 pub live outcome = comparison.compare(@current)
 
+// A forecast doesn't count toward a goal.
+pub fn has_met(goal: Goal) -> Bool {
+  not @outcome.is_forecast and goal.is_met(@outcome, @current.town.content_households())
+}
+
 pub fn place(plot: Plot) {
   if dialogs.is_news_on_its_way { return }
   if @current.objection_to(plot) is some(refusal) {
@@ -29,6 +34,7 @@ pub fn place(plot: Plot) {
   elections_held = @current.elections.size
   @saved.set(Ledger { ..@record, moves: @record.moves + [plot] })
   if @current.elections.size > elections_held { dialogs.announce(:gazette(elections_held)) }
+  if @current.is_over() { dialogs.announce(:report) }
 }
 
 pub fn undo() {
@@ -38,5 +44,6 @@ pub fn undo() {
 }
 
 pub fn start(number: TownNumber, commission: Commission) {
+  dialogs.close()
   @saved.set(Ledger { number, commission })
 }

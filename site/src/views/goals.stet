@@ -22,7 +22,7 @@ pub view CommissionPanel() {
 pub view Goals() {
   <ul class="goals">
     for at, goal in @commission.goals() key at {
-      is_met = not session.outcome.is_forecast and goal.is_met(session.outcome, @content)
+      is_met = session.has_met(goal)
       <li class.met={is_met}>
         <Rosette label={if is_met { "Met" } else { "Not met" }}/>
         <span class="aim">{describe(goal)}</span>

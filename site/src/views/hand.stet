@@ -1,4 +1,5 @@
 // The tile that's to be placed now, and those that follow it.
+import ../dialogs
 import ../rules/town { Household }
 import ../rules/wishes { Wish }
 import ../session
@@ -20,6 +21,7 @@ pub view Hand() {
       <Queue/>
     } else {
       <h2>"The town is finished"</h2>
+      <button class="primary" on.click={dialogs.show(:report)}>"Read the final report"</button>
     }
   </section>
 }
