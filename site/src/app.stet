@@ -1,12 +1,14 @@
 import widgets/toasts
 import widgets/tooltips
 import ./dialogs
+import ./keyboard
 import ./session
 import ./views/board { Board }
 import ./views/desk { Desk }
 import ./views/gazette { Gazette }
 import ./views/goals { CommissionPanel }
 import ./views/hand { Hand }
+import ./views/help { Help }
 import ./views/masthead { Masthead }
 import ./views/new_town { NewTown }
 import ./views/poll { Poll }
@@ -14,7 +16,7 @@ import ./views/report { Report }
 import ./views/two_towns { TwoTowns }
 
 view Page() {
-  <div class="page light">
+  <div class="page light" on.keydown={keyboard.press(event)}>
     <Masthead/>
     <main>
       <div class="column"><Hand/><Poll/><Desk/></div>
@@ -25,6 +27,7 @@ view Page() {
       match showing {
         :gazette(index) => <Gazette index={index} on.close={dialogs.close()}/>
         :report => <Report on.close={dialogs.close()}/>
+        :help => <Help on.close={dialogs.close()}/>
         :new_town => <NewTown on.close={dialogs.close()}/>
       }
     }

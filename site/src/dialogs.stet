@@ -1,6 +1,6 @@
 // Which dialog is open. There's never more than one.
 
-pub type Dialog = new_town | gazette(index: Int) | report
+pub type Dialog = help | new_town | gazette(index: Int) | report
 
 pub var showing: Dialog? = none
 pub live is_news_on_its_way = announce.running

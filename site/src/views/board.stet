@@ -3,6 +3,7 @@
 import ../aim
 import ../drawing/bodies { Body, Shiver }
 import ../drawing/geometry { coastline, move_to, plot_center }
+import ../keyboard
 import ../rules/election
 import ../rules/island { Plot, plots }
 import ../rules/wards { Ward, WardMap }
@@ -17,6 +18,9 @@ const top = -400.0
 const width = 860.0
 const height = 790.0
 const view_box = "{left} {top} {width} {height}"
+
+// The one plot that the Tab key stops at. It starts in the middle.
+var tab_stop: Plot = island.plot_count / 2
 
 live town = session.current.town
 live poll = election.hold(aim.shown_town)
@@ -78,7 +82,18 @@ view PlotButton(plot: Plot) {
     data-tip={if @town.lots[plot] is :vacant { none } else { words.lot(@town, plot) }}
     on.pointerenter={if not event.touch { aim.point_at(plot) }}
     on.pointerleave={if not event.touch { aim.leave(plot) }}
+    tabindex={if plot == @tab_stop { 0 } else { -1 }}
+    on.focus={@tab_stop = plot}
+    on.keydown={follow_arrow(plot, event)}
     on.blur={aim.leave(plot)}
     on.click={aim.choose(plot, is_touch: event.touch)}
   ></button>
+}
+
+fn follow_arrow(from: Plot, event: KeyEvent) {
+  if event.alt or event.meta { return }
+  next = keyboard.step(from, event.key) else return
+  event.prevent_default()
+  Window.focus("plot-{next}")
+  aim.point_at(next)
 }

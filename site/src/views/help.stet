@@ -1,0 +1,48 @@
+// The rules, as the player is told them.
+import widgets/dialog
+import widgets/shortcuts
+import ../keyboard
+import ../rules/town { Household }
+import ../rules/wishes { Wish }
+import ./sprites { TileIcon }
+
+pub view Help(on.close) {
+  <dialog.Dialog aria-label="How to play" on.close={on.close()}>
+    <div class="stack">
+      <h2 tabindex="-1" autofocus>"How to play"</h2>
+      <div class="legend">
+        for wish in Wish.all {
+          <figure>
+            <TileIcon tile={:house(Household { surname: "", wish, size: 3 })}/>
+            <TileIcon tile={:building(wish)}/>
+            <figcaption class="note">"3 votes for {wish.plural}"</figcaption>
+          </figure>
+        }
+      </div>
+      <ol>
+        <li><b>"Place a household "</b> "each turn, on any vacant plot."</li>
+        <li>
+          <b>"The clerk redraws the wards "</b>
+          "to even out their numbers. Try a plot first, and dashed lines show what he’d do."
+        </li>
+        <li>
+          <b>"Every ten turns, each ward votes "</b>
+          "for a building, and you place it in that ward. There are four elections, so 20 buildings in all."
+        </li>
+        <li>
+          <b>"A household next door to its wish is pleased, "</b>
+          "and takes in a lodger who votes the same way. That goes for your rivals too."
+        </li>
+      </ol>
+      <p>
+        "A ward that’s won by one vote builds as much as a ward that’s won by twenty. So crowd the majority into one or two, and win the rest by a whisker."
+      </p>
+      <details>
+        <summary>"Keys"</summary>
+        <p>"Tab to the island, move with the arrow keys, and build with Enter."</p>
+        <shortcuts.Sheet commands={keyboard.commands}/>
+      </details>
+      <button class="primary" on.click={on.close()}>"Back to town"</button>
+    </div>
+  </dialog.Dialog>
+}
