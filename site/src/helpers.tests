@@ -1,5 +1,5 @@
 // Steps and questions that the page's tests share.
-import test_tabs { BrowserTab, css, wait }
+import test_tabs { BrowserTab, css, open_blank_tab, wait }
 
 // The first ten moves of a game in town 1. They leave these households in each ward:
 //
@@ -9,6 +9,19 @@ import test_tabs { BrowserTab, css, wait }
 //   Dachshund  Pintos, Bagshaws and Bellwethers (8 for markets)
 //   Earthworm  Pembles and Larkins (7 for parks)
 pub const first_term: List<Int> = [48, 59, 79, 39, 58, 80, 38, 22, 31, 71]
+
+// Opens town 1, with these moves already made.
+pub fn open_saved_game(moves: [Int], commission: Str = "fountains") -> BrowserTab {
+  tab = open_blank_tab()
+  listed = moves.map(plot => "{plot}").join(",")
+  tab.store(
+    :local,
+    "game",
+    `{"number":1,"commission":"` + commission + `","moves":[` + listed + "]}",
+  )
+  tab.visit("/")
+  tab
+}
 
 pub fn play(tab: BrowserTab, moves: [Int]) {
   for plot in moves { tab.click(css("#plot-{plot}")) }

@@ -1,5 +1,5 @@
-import test_tabs { css, open_blank_tab, open_tab }
-import ./helpers { first_term, label_of, play }
+import test_tabs { css, open_tab }
+import ./helpers { first_term, label_of, open_saved_game, play }
 
 with test_tabs
 
@@ -23,9 +23,7 @@ test "two tabs take turns in the same game" {
 }
 
 test "a saved game that breaks the rules gives way to a new one" {
-  tab = open_blank_tab()
-  tab.store(:local, "game", `{"number":1,"commission":"fountains","moves":[45,2]}`)
-  tab.visit("/")
+  tab = open_saved_game([45, 45])
   expect tab.is_visible("Election 1 of 4 in 10 turns")
 }
 

@@ -24,11 +24,12 @@ h2 { outline: none; font: 700 clamp(1.2rem, 4vw, 1.65rem)/1.15 var(--font-headin
   padding-block: 0.5rem 0.2rem;
   border-radius: 12px;
   background: var(--ward);
-  font-size: 0.75rem;
+  font-size: min(0.75rem, 2.9vw);
 }
 
-article :global(:is(td, th)) { height: 1.9rem; padding: 0 0.35rem; }
-article :global(td:last-child) { font-weight: 700; }
+article :global(:is(td, th)) { height: 1.9rem; padding: 0 0.35rem; background: var(--paper); }
+article :global(tbody tr:last-child) { font-weight: 700; }
+.won { color: var(--wish-ink); font-weight: 700; text-decoration: underline 2px; text-underline-offset: 3px; }
 
 @media (prefers-reduced-motion: no-preference) {
   .gazette { animation: delivery 0.45s ease-out; }

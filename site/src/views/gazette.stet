@@ -6,11 +6,11 @@ import ../news
 import ../rules/arrivals { term_count, town_name }
 import ../rules/election { Election }
 import ../rules/wards { Ward }
-import ../rules/wishes { Tally }
+import ../rules/wishes { Tally, Wish }
 import ../session
 import ./sprites { TileIcon }
 
-pub data Return { ward: Text, parks: Int, markets: Int, fountains: Int, total: Int }
+pub data Return { ward: Text, parks: Int, markets: Int, fountains: Int, total: Int, winner: Wish }
 pub Return is fields.Fields
 
 pub view Gazette(index: Int, on.close) {
@@ -41,14 +41,20 @@ pub view Gazette(index: Int, on.close) {
 view Returns(count: Election) {
   live rows =
     Ward.all.map(ward => row(ward.title, count.tally(ward))) + [row("Whole town", count.votes())]
-  live returns = data_table.table(@rows, line => line.ward, columns(), is_paged: false)
+  live returns = data_table.table(@rows, line => line.ward, columns())
 
-  <data_table.Table table={@returns} label="Votes by ward" cards={false}/>
+  <data_table.Table table={@returns} label="Votes by ward" cards={false}>
+    view cell(line, field) {
+      <span class.won={field == line.winner.plural} class="wish-{line.winner.name}">
+        {@returns.cell_text(line, field)}
+      </span>
+    }
+  </data_table.Table>
 }
 
 fn row(ward: Str, tally: Tally) -> Return {
   Tally { parks, markets, fountains } = tally
-  Return { ward, parks, markets, fountains, total: tally.total() }
+  Return { ward, parks, markets, fountains, total: tally.total(), winner: tally.winner() }
 }
 
 // Nothing can be sorted, so that the town's total stays at the bottom.

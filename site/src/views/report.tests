@@ -1,5 +1,5 @@
-import test_tabs { css, open_blank_tab, wait }
-import ../helpers { play, read_the_news }
+import test_tabs { BrowserTab, css, wait }
+import ../helpers { open_saved_game, play, read_the_news }
 import ../rules/wishes { Wish }
 
 with test_tabs
@@ -12,11 +12,8 @@ const fountain_plot = [
   76, 27, 69, 9, 1, 36, 68, 7, 39, 17, 3, 46, 60, 70,
 ]
 
-fn finish_game(commission: Str) -> test_tabs.BrowserTab {
-  tab = open_blank_tab()
-  moves = fountain_plot.map(plot => "{plot}").join(",")
-  tab.store(:local, "game", "\{\"number\":1,\"commission\":\"{commission}\",\"moves\":[{moves}]}")
-  tab.visit("/")
+fn finish_game(commission: Str) -> BrowserTab {
+  tab = open_saved_game(fountain_plot, commission: commission)
   expect tab.is_visible("This is the last move.") and tab.is_visible("The last election is over")
   play(tab, [0])
   wait(1s)
