@@ -22,7 +22,7 @@ pub live outcome = comparison.compare(@current)
 
 // A forecast doesn't count toward a goal.
 pub fn has_met(goal: Goal) -> Bool {
-  not @outcome.is_forecast and goal.is_met(@outcome, @current.town.content_households())
+  not @outcome.is_forecast and goal.is_met(@outcome, @current.town.pleased_households())
 }
 
 pub fn place(plot: Plot) {

@@ -21,7 +21,7 @@ pub fn lot(place: Town, plot: Plot) -> Text {
   contents: Text = match place.lots[plot] {
     :vacant => "Vacant plot {plot + 1}"
     :hall => "The polling hall"
-    :built(built) if place.is_content(plot) => "{tile(built)} and a lodger"
+    :built(built) if place.is_pleased(plot) => "{tile(built)} and a lodger"
     :built(built) => tile(built)
   }
 

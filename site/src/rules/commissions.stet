@@ -13,23 +13,23 @@ pub type Goal =
   | most_built(Wish)
   | at_least(Int, Wish)
   | differ_by_at_most(Int)
-  | content(households: Int)
+  | pleased(households: Int)
 
 // A player who only ever looks one move ahead gets the first rosette in most towns, and seldom all
 // three.
 pub fn Commission.goals(self) -> List<Goal> {
   match self {
-    :fountains => [:most_built(:fountain), :at_least(11, :fountain), :content(28)]
-    :markets => [:most_built(:market), :at_least(13, :market), :content(30)]
-    :fairness => [:differ_by_at_most(1), :differ_by_at_most(0), :content(33)]
+    :fountains => [:most_built(:fountain), :at_least(11, :fountain), :pleased(28)]
+    :markets => [:most_built(:market), :at_least(13, :market), :pleased(30)]
+    :fairness => [:differ_by_at_most(1), :differ_by_at_most(0), :pleased(33)]
   }
 }
 
-pub fn Goal.is_met(self, outcome: Comparison, content_households: Int) -> Bool {
+pub fn Goal.is_met(self, outcome: Comparison, pleased_households: Int) -> Bool {
   match self {
     :most_built(wish) => outcome.got.lead(wish) > 0
     :at_least(count, wish) => outcome.got.get(wish) >= count
     :differ_by_at_most(count) => outcome.difference() <= count
-    :content(households) => content_households >= households
+    :pleased(households) => pleased_households >= households
   }
 }

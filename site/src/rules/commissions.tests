@@ -1,6 +1,6 @@
 import ./wishes { Tally }
 
-fn met(commission: Commission, got: (Int, Int, Int), content: Int) -> List<Bool> {
+fn met(commission: Commission, got: (Int, Int, Int), pleased: Int) -> List<Bool> {
   outcome = Comparison {
     residents: Tally { parks: 45, markets: 30, fountains: 25 },
     wanted: Tally { parks: 9, markets: 6, fountains: 5 },
@@ -8,7 +8,7 @@ fn met(commission: Commission, got: (Int, Int, Int), content: Int) -> List<Bool>
     is_forecast: false,
   }
 
-  commission.goals().map(goal => goal.is_met(outcome, content))
+  commission.goals().map(goal => goal.is_met(outcome, pleased))
 }
 
 expect met(:fountains, (8, 4, 8), 27) == [false, false, false]

@@ -45,16 +45,16 @@ pub fn Town.household_at(self, plot: Plot) -> read Household? {
   if @lots[plot] is :built(:house(household)) { household } else { none }
 }
 
-// A household is content if it lives next door to the building that it wished for.
-pub fn Town.is_content(self, plot: Plot) -> Bool {
+// A household is pleased if it lives next door to the building that it wished for.
+pub fn Town.is_pleased(self, plot: Plot) -> Bool {
   household = @household_at(plot) else return false
   neighbors(plot).any(next => @lots[next] == :built(:building(household.wish)))
 }
 
-// A household that's content takes in a lodger, who shares its wish.
+// A household that's pleased takes in a lodger, who shares its wish.
 pub fn Town.residents_at(self, plot: Plot) -> u8 {
   household = @household_at(plot) else return 0
-  u8(household.size + if @is_content(plot) { 1 } else { 0 })
+  u8(household.size + if @is_pleased(plot) { 1 } else { 0 })
 }
 
 pub fn Town.census(self) -> Census {
@@ -69,4 +69,4 @@ pub fn Town.residents(self) -> Int { plots.sum(plot => Int(@residents_at(plot)))
 
 pub fn Town.households(self) -> Int { plots.count(plot => @household_at(plot) is not none) }
 
-pub fn Town.content_households(self) -> Int { plots.count(plot => @is_content(plot)) }
+pub fn Town.pleased_households(self) -> Int { plots.count(plot => @is_pleased(plot)) }

@@ -13,9 +13,9 @@ test "only the right building, right next door, brings a lodger, and it only bri
   _ = town.place(45, house(:fountain, 3))
   _ = town.place(44, :building(:park))
   _ = town.place(47, :building(:fountain))
-  expect (town.residents(), town.content_households()) == (3, 0)
+  expect (town.residents(), town.pleased_households()) == (3, 0)
   _ = town.place(46, :building(:fountain))
-  expect (town.residents(), town.content_households()) == (4, 1)
+  expect (town.residents(), town.pleased_households()) == (4, 1)
   _ = town.place(34, :building(:fountain))
   expect (town.residents(), town.households()) == (4, 1)
 }

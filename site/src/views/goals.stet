@@ -5,7 +5,7 @@ import ../rules/wishes { Tally }
 import ../session
 
 live commission = session.record.commission
-live content = session.current.town.content_households()
+live pleased = session.current.town.pleased_households()
 live won = session.current.buildings_won()
 
 pub view CommissionPanel() {
@@ -26,7 +26,7 @@ pub view Goals() {
       <li class.met={is_met}>
         <Rosette label={if is_met { "Met" } else { "Not met" }}/>
         <span class="aim">{describe(goal)}</span>
-        <span class="note">{progress(goal, session.outcome, @won, @content)}</span>
+        <span class="note">{progress(goal, session.outcome, @won, @pleased)}</span>
       </li>
     }
   </ul>
@@ -38,18 +38,18 @@ fn describe(goal: Goal) -> Text {
     :at_least(count, wish) => "Win {count} {wish.plural}"
     :differ_by_at_most(0) => "Match the two towns"
     :differ_by_at_most(count) => "Get within {count.with_noun("building", "buildings")}"
-    :content(households) => "Please {households} households"
+    :pleased(households) => "Please {households} households"
   }
 }
 
-fn progress(goal: Goal, outcome: Comparison, buildings: Tally, pleased: Int) -> Text {
+fn progress(goal: Goal, outcome: Comparison, buildings: Tally, households_pleased: Int) -> Text {
   match goal {
     :most_built(wish) if buildings.lead(wish) > 0 => "{buildings.lead(wish)} ahead"
     :most_built(wish) if buildings.lead(wish) < 0 => "{-buildings.lead(wish)} behind"
     :most_built(_) => "level"
     :at_least(count, wish) => "{buildings.get(wish)} of {count}"
     :differ_by_at_most(_) => "{outcome.difference()} off"
-    :content(households) => "{pleased} of {households}"
+    :pleased(households) => "{households_pleased} of {households}"
   }
 }
 
