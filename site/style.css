@@ -10,11 +10,18 @@
   --ink: #362a24;
   --faint-ink: #6b5c52;
   --font-heading: "Iowan Old Style", "Palatino Linotype", Palatino, Georgia, "DejaVu Serif Condensed", serif;
-  --font-size: 14px;
+  --font-size: 0.875rem;
+
+  /* On a large screen the panels grow along with the map. */
+  font-size: max(100%, min(1vw, 2vh));
 }
 
 body { background: var(--sea); color: var(--ink); }
 dialog { background: var(--paper); color: var(--ink); }
+dialog h2 { font: italic 700 1.45rem var(--font-heading); }
+
+/* A house's tooltip lies over the plots beside it, and mustn't get in the way of building there. */
+.floating-panel { pointer-events: none; }
 
 .wish-park { --wish: #3c9a4a; --wish-ink: #26702f; }
 .wish-market { --wish: #e2572b; --wish-ink: #b53d15; }

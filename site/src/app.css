@@ -11,7 +11,7 @@
 }
 
 main {
-  --side: clamp(17rem, 22vw, 22rem);
+  --side: clamp(17rem, 20vw, 22rem);
   display: grid;
   grid-template-columns: var(--side) minmax(0, 1fr) var(--side);
   gap: 0.8rem;
@@ -21,6 +21,10 @@ main {
 
 .column { display: grid; grid-template-columns: minmax(0, 1fr); gap: 0.8rem; }
 .map { width: min(100%, max(32rem, (100dvh - 5.6rem) * 860 / 790)); margin-inline: auto; }
+
+@media (min-width: 66.01rem) {
+  .map { display: grid; align-items: center; min-height: calc(100dvh - 5.6rem); }
+}
 
 /* Without room for three columns, the tile in hand comes first, then the map, and then the rest. */
 @media (max-width: 66rem) {

@@ -32,6 +32,6 @@ view Page() {
       }
     }
     <toasts.ToastList/>
-    <tooltips.Tooltips/>
+    <tooltips.Tooltips delay={1s}/>
   </div>
 }

@@ -4,7 +4,7 @@ import ./comparison { Comparison }
 import ./wishes { Wish }
 
 pub table Commission | title: Str          | request: Str {
-  fountains          | "The Fountain Plot" | "A quarter of the town wants fountains everywhere. See that they get them."
+  fountains          | "The Fountain Plot" | "About one in four wants fountains everywhere. See that they get them."
   markets            | "Market Forces"     | "The traders are a third of the town, and would like rather more of it."
   fairness           | "An Honest Town"    | "Give people just what they asked for, however the wards wriggle."
 }

@@ -2,14 +2,11 @@
 .board > * { position: absolute; inset: 0; width: 100%; height: 100%; }
 .board > svg { overflow: visible; pointer-events: none; }
 .lots { will-change: transform; }
-
-.ripple { fill: none; stroke: #d3eeea; stroke-width: 2.5; stroke-dasharray: 46 22 12 30; stroke-linecap: round; }
-.shallows { fill: #c3e6e1; }
-.beach { fill: #fbf2d9; stroke: white; stroke-width: 4; }
+.lots :global(.building) { scale: 0.9; }
 
 /* A plot that can take the tile in hand has a ring, and any other vacant plot has a dot. */
 .peg { fill: rgb(54 42 36 / 0.2); scale: 0.25; transition: scale 0.3s; }
-.peg.open { fill: rgb(255 255 255 / 0.6); stroke: rgb(54 42 36 / 0.3); stroke-width: 1.5; scale: 1; }
+.peg.open { fill: rgb(255 255 255 / 0.75); stroke: rgb(54 42 36 / 0.45); stroke-width: 1.5; scale: 1; }
 
 .planned { opacity: 0.7; transform: translateY(-4px); }
 .pencil circle { fill: var(--ward); }

@@ -2,7 +2,7 @@
 // others.
 import ../aim
 import ../drawing/bodies { Body, Shiver }
-import ../drawing/geometry { coastline, move_to, plot_center }
+import ../drawing/geometry { move_to, plot_center }
 import ../keyboard
 import ../rules/election
 import ../rules/island { Plot, plots }
@@ -10,6 +10,7 @@ import ../rules/wards { Ward, WardMap }
 import ../session
 import ../words
 import ./creatures { Creatures }
+import ./scenery { Scenery }
 import ./sprites { Building, Hall, House }
 
 // The part of the drawing that shows.
@@ -28,13 +29,12 @@ live poll = election.hold(aim.shown_town)
 pub view Board() {
   <div class="board">
     <svg viewBox={view_box} aria-hidden="true">
-      <path class="ripple" d={coastline(84.0)}/>
-      <path class="shallows" d={coastline(66.0)}/>
-      <path class="beach" d={coastline(46.0)}/>
-      <Creatures map={@town.map}/>
+      <Scenery/>
+      <Creatures map={@town.map}>
+        if aim.preview is some(planned) { <PencilMarks planned={planned.map}/> }
+      </Creatures>
     </svg>
     <svg class="lots" viewBox={view_box} aria-hidden="true">
-      if aim.preview is some(planned) { <PencilMarks planned={planned.map}/> }
       for plot in plots { <Lot plot={plot}/> }
     </svg>
     <div role="group" aria-label="The island">

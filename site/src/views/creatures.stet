@@ -1,6 +1,8 @@
 // The wards as they appear on the map.
+import ../aim
 import ../drawing/bodies { Shiver, head_of }
-import ../drawing/geometry { center }
+import ../drawing/geometry { Point, center, plot_center }
+import ../rules/island { Plot }
 import ../rules/wards { Ward, WardMap }
 
 // How much thicker a ward gets each second, on a plot that it's taking.
@@ -15,7 +17,8 @@ table name_offset(ward: Ward) -> (Int, Int) {
   :earthworm => (-12, -66)
 }
 
-pub view Creatures(map: WardMap) {
+// The children are drawn over the bodies, and under the faces.
+pub view Creatures(map: WardMap, children: view()) {
   var shapes = bodies.at_rest(map)
   var shiver = Shiver {}
 
@@ -39,23 +42,38 @@ pub view Creatures(map: WardMap) {
   }
 
   for body in @shapes key body.ward {
-    <g class="ward-{body.ward.name}">
-      <path class="body" d={body.path(@shiver)}/>
-      <Head ward={body.ward}/>
-    </g>
+    <g class="ward-{body.ward.name}"><path class="body" d={body.path(@shiver)}/></g>
   }
+  children()
+  for ward in Ward.all { <Head ward={ward}/> }
 }
 
 view Head(ward: Ward) {
-  <g class="head" transform="translate({center(head_of(ward)).svg()})">
+  <g class="head ward-{ward.name}" transform="translate({center(head_of(ward)).svg()})">
     <Features ward={ward}/>
     for x in [-10, 10] {
       <g class="eye">
-        <circle cx={x} cy="-5" r="7.5"/><circle class="pupil" cx={x} cy="-4" r="3.4"/>
+        <circle cx={x} cy="-5" r="7.5"/>
+        <circle
+          class="pupil"
+          cx={x}
+          cy="-5"
+          r="3.4"
+          transform="translate({gaze(ward, aim.target).svg()})"
+        />
       </g>
     }
     <text x={name_offset(ward).0} y={name_offset(ward).1}>{ward.title}</text>
   </g>
+}
+
+// The wards keep an eye on whichever plot the player is considering.
+fn gaze(ward: Ward, target: Plot?) -> Point {
+  plot = target else return Point { x: 0.0, y: 1.0 }
+  (from, to) = (center(head_of(ward)), plot_center(plot))
+  (x, y) = (to.x - from.x, to.y - from.y)
+  scale = 3.2 / (x * x + y * y).sqrt()
+  Point { x: x * scale, y: y * scale }
 }
 
 view Features(ward: Ward) {

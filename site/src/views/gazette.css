@@ -13,7 +13,7 @@ article > * { margin: 0; }
   text-transform: uppercase;
 }
 
-h2 { outline: none; font: 700 clamp(1.2rem, 4vw, 1.65rem)/1.15 var(--font-heading); text-transform: uppercase; text-wrap: balance; }
+article h2 { outline: none; font: 700 clamp(1.2rem, 4vw, 1.65rem)/1.15 var(--font-heading); text-transform: uppercase; text-wrap: balance; }
 
 .winners { display: grid; grid-template-columns: repeat(5, 1fr); gap: 0.3rem; padding: 0; }
 

@@ -15,7 +15,7 @@ pub view CommissionPanel() {
       <p class="note">{@commission.request}</p>
     </div>
     <Goals/>
-    <p class="note">"To please a household, have its wish next door."</p>
+    <p class="note">"It pleases them to have their wish next door."</p>
   </section>
 }
 

@@ -46,7 +46,7 @@ view BuildingCard(wish: Wish) {
       "The ward is full, so build it anywhere"
     }
   </p>
-  <p class="note">"Neighbors who want it each gain a lodger, who votes."</p>
+  <p class="note">"Any neighbors still waiting for one will take in a lodger."</p>
 }
 
 view Queue() {

@@ -20,7 +20,7 @@ h1 {
 .track { grid-column: 1 / -1; display: flex; align-items: center; gap: 2px; }
 .turn { flex: 1; height: 7px; border-radius: 4px; background: rgb(255 255 255 / 0.7); transition: background 0.3s; }
 .turn.past { background: var(--primary); }
-.ballot { display: grid; place-items: center; width: 1.5rem; height: 1.5rem; min-height: 0; border-radius: 50%; background: var(--primary); color: white; }
+.ballot { display: grid; place-content: center; width: 1.5rem; height: 1.5rem; min-height: 0; padding: 0; border-radius: 50%; background: var(--primary); color: white; }
 .ballot:disabled { background: rgb(255 255 255 / 0.7); color: #3f7275; opacity: 1; }
 
 @media (max-width: 66rem) {

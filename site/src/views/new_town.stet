@@ -56,7 +56,7 @@ pub view NewTown(on.close) {
       </p>
       <footer>
         <button type="button" on.click={on.close()}>"Cancel"</button>
-        <button class="primary" disabled={@number is none}>"Found it"</button>
+        <button class="primary" disabled={@number is none}>"Start"</button>
       </footer>
     </form>
   </dialog.Dialog>

@@ -10,7 +10,7 @@ test "a new town has the chosen number and commission, and none of the old moves
   tab.click(css("#choose-markets"))
   tab.type("Town number", "77")
   expect tab.texts(css("output")) == ["Nether Dither"]
-  tab.click("Found it")
+  tab.click("Start")
   tab.reload()
   expect tab.texts(css(".calendar .town")) == ["Nether Dither"]
   expect tab.is_visible("Election 1 of 4 in 10 turns")
@@ -24,7 +24,7 @@ test "a bad number or a change of mind leaves the game as it was" {
   tab.click("New town")
   for typed in ["", "0", "10000", "seven"] {
     tab.type("Town number", typed)
-    expect tab.is_disabled("Found it") and tab.is_visible("Choose from 1 to 9999.")
+    expect tab.is_disabled("Start") and tab.is_visible("Choose from 1 to 9999.")
     tab.press("enter")
   }
 
