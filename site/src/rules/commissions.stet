@@ -21,7 +21,7 @@ pub fn Commission.goals(self) -> List<Goal> {
   match self {
     :fountains => [:most_built(:fountain), :at_least(11, :fountain), :pleased(28)]
     :markets => [:most_built(:market), :at_least(13, :market), :pleased(30)]
-    :fairness => [:differ_by_at_most(1), :differ_by_at_most(0), :pleased(33)]
+    :fairness => [:differ_by_at_most(1), :differ_by_at_most(0), :pleased(38)]
   }
 }
 

@@ -16,6 +16,6 @@ expect met(:fountains, (9, 1, 10), 28) == [true, false, true]
 expect met(:fountains, (9, 0, 11), 0) == [true, true, false]
 expect met(:markets, (8, 12, 0), 29) == [true, false, false]
 expect met(:markets, (7, 13, 0), 30) == [true, true, true]
-expect met(:fairness, (7, 7, 6), 32) == [false, false, false]
-expect met(:fairness, (10, 6, 4), 33) == [true, false, true]
+expect met(:fairness, (7, 7, 6), 37) == [false, false, false]
+expect met(:fairness, (10, 6, 4), 38) == [true, false, true]
 expect met(:fairness, (9, 6, 5), 0) == [true, true, false]
