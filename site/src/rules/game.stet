@@ -70,7 +70,11 @@ pub fn Game.building_site(self) -> Ward? {
 // Places the tile in hand. After a tenth household the clerk has his say first, and then the wards
 // vote.
 pub fn Game.play(edit self, plot: Plot) {
+  claim fails == (old @objection_to(plot) is not none)
   claim if fails { identical(self, old self) }
+  claim if succeeds {
+    old @tile_in_hand() is some(held) and @town.lots[plot] == :built(held)
+  }
 
   // Nothing that has been built is ever built over.
   claim every other: Plot {
@@ -79,6 +83,14 @@ pub fn Game.play(edit self, plot: Plot) {
 
   // An election is a count of the town as this move leaves it.
   claim @elections == old @elections or @elections == old @elections + [election.hold(@town)]
+
+  // Its winners are the next five tiles.
+  claim if @elections.size > old @elections.size {
+    @orders == Ward.all.map(ward => Order {
+      ward,
+      building: @elections[@elections.size - 1].winner(ward),
+    })
+  }
 
   if @objection_to(plot) is some(refusal) { fail refusal }
   tile = @tile_in_hand() else fail Refusal.game_over

@@ -30,6 +30,9 @@ pub fn Town.place(edit self, plot: Plot, tile: Tile) -> List<Amendment> {
   claim @map == old @map
     or imbalance(@map.owners, @census()) < imbalance((old @map).owners, @census())
 
+  // They never make the largest ward larger, or the smallest smaller.
+  claim balance.is_no_more_extreme((old @map).owners, @map.owners, @census())
+
   // They depend on nothing but the old boundaries, and how many people live on each plot.
   claim @map == clerk.tidy(old @map, @census()).map
 
