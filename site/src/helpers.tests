@@ -10,6 +10,14 @@ import test_tabs { BrowserTab, css, open_blank_tab, wait }
 //   Earthworm  Pembles and Larkins (7 for parks)
 pub const first_term: List<Int> = [48, 59, 79, 39, 58, 80, 38, 22, 31, 71]
 
+// All but the last move of a game in town 1, in which the fountains' minority wins.
+pub const fountain_plot: List<Int> = [
+  53, 62, 31, 57, 63, 73, 51, 32, 33, 74, 15, 48, 75, 54, 52,
+  16, 37, 38, 66, 43, 58, 49, 24, 41, 65, 25, 44, 82, 81, 40,
+  23, 13, 88, 14, 89, 28, 21, 61, 59, 83, 10, 26, 77, 79, 6,
+  76, 27, 69, 9, 1, 36, 68, 7, 39, 17, 3, 46, 60, 70,
+]
+
 // Opens town 1, with these moves already made.
 pub fn open_saved_game(moves: [Int], commission: Str = "fountains") -> BrowserTab {
   tab = open_blank_tab()

@@ -1,5 +1,5 @@
 import test_tabs { css, open_tab, wait }
-import ../helpers { first_term, label_of, play, read_the_news }
+import ../helpers { first_term, fountain_plot, label_of, play, read_the_news }
 
 with test_tabs
 
@@ -20,6 +20,7 @@ test "the paper reports each ward's votes, and they add up" {
       "Whole town 15 12 8 35",
     ]
   expect tab.texts(css(".winners li"))[..2] == ["Adder chose a park", "Bootlace chose a fountain"]
+  expect tab.texts(css("dialog .won")) == ["2", "3", "4", "8", "7", "15"]
   expect tab.is_visible("Adder was tied, and the treasurer found a park cheaper.")
 }
 
@@ -49,4 +50,34 @@ test "undoing the tenth move calls off the election and its paper" {
   expect tab.count(css("dialog")) == 0
   wait(1s)
   expect tab.count(css("dialog")) == 1
+}
+
+// Counts a ward's votes as a player could, from the numbers and roofs of the houses on the map.
+fn votes_on_map(tab: test_tabs.BrowserTab, labels: [Text], ward: Ward, wish: Wish) -> Int {
+  var houses = List<Text>()
+  for plot, label in labels {
+    if label.ends_with("in {ward.title}") { houses.push("#lot-{plot} .house.wish-{wish.name}") }
+  }
+
+  tab.texts(css(houses.join(", "))).sum(size => size.to_int() else panic("a house has no number"))
+}
+
+test "through a whole game, each paper agrees with the houses on the map" {
+  set_time_limit(120s)
+  tab = open_tab("/")
+  tab.set_frame_rate(4)
+  for move, plot in fountain_plot {
+    play(tab, [plot])
+    if move % 15 != 9 { continue }
+    wait(1s)
+    expect tab.texts(css(".dateline span"))[0].lower_ascii() == "election {move / 15 + 1} of 4"
+    printed = tab.texts(css("dialog td"))
+    tab.click("Back to town")
+
+    labels = List.filled_by(91, at => label_of(tab, at))
+    for at, ward in Ward.all {
+      counted = Wish.all.map(wish => "{votes_on_map(tab, labels, ward, wish)}")
+      expect printed[at * 5 + 1..at * 5 + 4] == counted
+    }
+  }
 }

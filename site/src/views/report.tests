@@ -1,16 +1,8 @@
 import test_tabs { BrowserTab, css, wait }
-import ../helpers { open_saved_game, play, read_the_news }
+import ../helpers { fountain_plot, open_saved_game, play, read_the_news }
 import ../rules/wishes { Wish }
 
 with test_tabs
-
-// All but the last move of a game in town 1, in which the fountains' minority wins.
-const fountain_plot = [
-  53, 62, 31, 57, 63, 73, 51, 32, 33, 74, 15, 48, 75, 54, 52,
-  16, 37, 38, 66, 43, 58, 49, 24, 41, 65, 25, 44, 82, 81, 40,
-  23, 13, 88, 14, 89, 28, 21, 61, 59, 83, 10, 26, 77, 79, 6,
-  76, 27, 69, 9, 1, 36, 68, 7, 39, 17, 3, 46, 60, 70,
-]
 
 fn finish_game(commission: Str) -> BrowserTab {
   tab = open_saved_game(fountain_plot, commission: commission)
@@ -43,6 +35,7 @@ test "the same town earns an honest mayor nothing" {
   tab = finish_game("fairness")
   expect tab.is_visible("No rosettes. The wards wriggled free.")
   expect tab.count(css("dialog .met")) == 0
+  expect tab.texts(css("dialog .goals .note")) == ["6 off", "6 off", "31 of 38"]
 }
 
 test "a finished town takes no more tiles, and can be played again from its report" {
