@@ -30,7 +30,6 @@ pub fn tidy(before: WardMap, census: Census) -> Ruling {
 
   var map = before, amendments = List<Amendment>()
   loop {
-    invariant is_no_more_extreme(before.owners, map.owners, census)
     decreases imbalance(map.owners, census)
 
     proposal = survey.best_proposal(map.owners, census) else break

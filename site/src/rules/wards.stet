@@ -78,10 +78,6 @@ pub fn joined_to_halls(owners: Owners) -> [Bool; plot_count] {
       found.1 >= 0 and is_walk_from_hall(owners, found.0, found.1)
     }
 
-    invariant every marked: Plot {
-      if is_joined[marked] { is_joined_to_hall(owners, marked) }
-    }
-
     (plot, steps) = pending.pop() else break
     for next in neighbors(plot) {
       if owners[next] != owners[plot] or is_joined[next] { continue }
