@@ -1,4 +1,4 @@
-import test_tabs { css, open_blank_tab, open_tab }
+import test_tabs { css, open_blank_tab, open_tab, wait }
 import ./helpers { label_of, play }
 
 with test_tabs
@@ -11,8 +11,12 @@ test "pointing at a plot shows what building there then does" {
   expect tab.count(css(".ward-bootlace > #dab-57, .ward-bootlace > #dab-67")) == 2
   promised: List<Text> = ["Adder 2", "Bootlace 4", "Conger 3", "Dachshund 2", "Earthworm 2"]
   expect tab.texts(css(".poll .name")) == promised
+  expect tab.count(css("#lot-84 .hall.wish-fountain")) == 1
+  penciled = tab.attribute(css(".pencil path"), "d")
 
   play(tab, [45])
+  wait(3s)
+  expect tab.attribute(css(".ward-bootlace > .body"), "d") == penciled
   expect tab.is_visible("If they voted today") and tab.count(css(".pencil, .planned")) == 0
   expect tab.texts(css(".poll .name")) == promised
 }

@@ -1,5 +1,5 @@
 import test_tabs { css, open_tab, wait }
-import ../helpers { first_term, fountain_plot, label_of, play, read_the_news }
+import ../helpers { first_term, fountain_plot, label_of, open_saved_game, play, read_the_news }
 
 with test_tabs
 
@@ -20,6 +20,7 @@ test "the paper reports each ward's votes, and they add up" {
       "Whole town 15 12 8 35",
     ]
   expect tab.texts(css(".winners li"))[..2] == ["Adder chose a park", "Bootlace chose a fountain"]
+  expect tab.count(css(".winners .ward-bootlace .building.wish-fountain")) == 1
   expect tab.texts(css("dialog .won")) == ["2", "3", "4", "8", "7", "15"]
   expect tab.is_visible("Adder was tied, and the treasurer found a park cheaper.")
 }
@@ -32,6 +33,12 @@ test "an old paper can be read again, and later lodgers don't change it" {
   play(tab, [32])
   tab.click("Results of election 1")
   expect read_the_news(tab) == paper
+}
+
+test "each ballot box opens its own election's paper" {
+  tab = open_saved_game(fountain_plot)
+  tab.click("Results of election 1")
+  expect tab.texts(css("dialog td"))[25..] == ["Whole town", "15", "12", "8", "35"]
 }
 
 test "a hasty click doesn't place a building before the results are out" {

@@ -11,5 +11,6 @@ test "the poll and the halls' flags show how each ward would vote" with test_tab
   expect tab.texts(css(".poll .leader"))
     == ["parks win", "fountains win", "parks win", "markets win", "parks win"]
   expect tab.texts(css(".poll .note"))[0].starts_with("35 votes from 35 residents.")
+  expect tab.count(css(".poll .ward-bootlace .building.wish-fountain")) == 1
   expect tab.count(css("#lot-29 .hall.wish-fountain, #lot-85 .hall.wish-market")) == 2
 }
