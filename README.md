@@ -40,7 +40,7 @@ These are proved. The files are in site/src/rules.
 
 These are only tested:
 
-- Which plots are neighbors, and who gets a lodger. The proofs above take both as given.
+- Which plots are neighbors, who gets a lodger, and that a household votes for its own wish. The proofs above take these as given, and are about calls that don't panic.
 - That the clerk finds improvements, and keeps the wards close. He only passes land between two wards that touch, so he can miss a better map. In the five random games that the tests play, the wards are within five people of each other at every election. A player who hems a ward in can make the gap wider.
 - Where a tile may go, the arrivals, the goals, the running total of buildings, and saving.
 - Everything that the page shows. Page tests read back the poll, the newspaper, the two towns and the final report, and count the houses on the map at each election of a whole game.
