@@ -7,8 +7,35 @@ import ./wishes { Tally, Wish }
 
 pub data Election { tallies: List<Tally> } where tallies.size == Ward.all.size
 
+// The people who live in this ward and have this wish.
+pub spec fn voters(town: Town, ward: Ward, wish: Wish) -> Int {
+  opaque
+  canvass(town, plots, ward, wish)
+}
+
+// Finds those on this land by going from door to door.
+spec fn canvass(town: Town, land: [Plot], ward: Ward, wish: Wish) -> Int {
+  land.sum(plot => match town.lots[plot] {
+    :built(:house(household)) if household.wish == wish and town.map.owners[plot] == ward =>
+      Int(town.residents_at(plot))
+    else => 0
+  })
+}
+
 // How the town would vote if it voted now.
 pub fn hold(town: Town) -> Election {
+  // Each vote is counted in the voter's own ward, and for the voter's own wish.
+  claim every ward: Ward {
+    every wish: Wish { result.tally(ward).get(wish) == voters(town, ward, wish) }
+  }
+
+  // No ward gets a building if more of its people wanted another.
+  claim every ward: Ward {
+    every wish: Wish {
+      voters(town, ward, wish) <= voters(town, ward, result.winner(ward))
+    }
+  }
+
   // The votes add up to the residents, in each ward and in the whole town.
   claim every ward: Ward {
     result.tally(ward).total() == population(town.map.owners, town.census(), ward)
@@ -21,17 +48,21 @@ pub fn hold(town: Town) -> Election {
 
   election = Election { tallies: Ward.all.map(ward => count_ward(town, ward)) }
   prove every ward: Ward { election.tally(ward) == count_ward(town, ward) }
-  proof wards_share_the_votes(town, plots, :park)
-  proof wards_share_the_votes(town, plots, :market)
-  proof wards_share_the_votes(town, plots, :fountain)
+  prove every wish: Wish { election.votes().get(wish) == wishes_of(town).get(wish) }
+  prove election.votes().get(:park) == wishes_of(town).get(:park)
+  prove election.votes().get(:market) == wishes_of(town).get(:market)
+  prove election.votes().get(:fountain) == wishes_of(town).get(:fountain)
   prove election.votes() == wishes_of(town)
   election
 }
 
 fn count_ward(town: Town, ward: Ward) -> Tally {
   claim result.total() == population(town.map.owners, town.census(), ward)
-  claim result == Tally.by(wish => ward_votes(town, plots, ward, wish))
+  claim every wish: Wish { result.get(wish) == voters(town, ward, wish) }
 
+  proof votes_are_cast_at_home(town, plots, ward, :park)
+  proof votes_are_cast_at_home(town, plots, ward, :market)
+  proof votes_are_cast_at_home(town, plots, ward, :fountain)
   proof everyone_votes_once(town, town.census(), plots, ward)
   Tally.by(wish => ward_votes(town, plots, ward, wish))
 }
@@ -39,7 +70,19 @@ fn count_ward(town: Town, ward: Ward) -> Tally {
 // How many residents wish for each building, with no regard to wards.
 pub fn wishes_of(town: Town) -> Tally {
   claim result.total() == town.residents()
-  claim result == Tally.by(wish => supporters(town, plots, wish))
+  claim every wish: Wish {
+    result.get(wish) == Ward.all.sum(ward => voters(town, ward, wish))
+  }
+
+  prove Wish.all.sum(wish => supporters(town, plots, wish)) == town.residents() by {
+    everyone_has_one_wish(town, plots)
+  }
+
+  prove every wish: Wish {
+    supporters(town, plots, wish) == Ward.all.sum(ward => voters(town, ward, wish))
+  } by {
+    wards_share_the_votes(town, plots, wish)
+  }
 
   Tally.by(wish => supporters(town, plots, wish))
 }
@@ -64,15 +107,36 @@ proof fn everyone_votes_once(town: Town, census: Census, land: [Plot], ward: War
   if land.size > 0 { everyone_votes_once(town, census, land[1..], ward) }
 }
 
+proof fn everyone_has_one_wish(town: Town, land: [Plot]) {
+  claim Wish.all.sum(wish => supporters(town, land, wish))
+    == land.sum(plot => Int(town.residents_at(plot)))
+
+  if land.size > 0 { everyone_has_one_wish(town, land[1..]) }
+}
+
+proof fn votes_are_cast_at_home(town: Town, land: [Plot], ward: Ward, wish: Wish) {
+  claim ward_votes(town, land, ward, wish) == canvass(town, land, ward, wish)
+
+  if land.size > 0 { votes_are_cast_at_home(town, land[1..], ward, wish) }
+}
+
 proof fn wards_share_the_votes(town: Town, land: [Plot], wish: Wish) {
-  claim Ward.all.sum(ward => ward_votes(town, land, ward, wish)) == supporters(town, land, wish)
+  claim Ward.all.sum(ward => canvass(town, land, ward, wish)) == supporters(town, land, wish)
 
   if land.size > 0 { wards_share_the_votes(town, land[1..], wish) }
 }
 
 pub fn Election.tally(self, ward: Ward) -> Tally { @tallies[Int(ward)] }
 
-pub fn Election.winner(self, ward: Ward) -> Wish { @tally(ward).winner() }
+pub fn Election.winner(self, ward: Ward) -> Wish {
+  // Every other wish has fewer votes, or as many and costs more.
+  claim every wish: Wish {
+    @tally(ward).get(wish) < @tally(ward).get(result)
+      or (@tally(ward).get(wish) == @tally(ward).get(result) and Int(wish) >= Int(result))
+  }
+
+  @tally(ward).winner()
+}
 
 pub fn Election.votes(self) -> Tally {
   Tally.by(wish => Ward.all.sum(ward => @tally(ward).get(wish)))
@@ -80,6 +144,9 @@ pub fn Election.votes(self) -> Tally {
 
 pub fn Election.wards_won(self) -> Tally {
   claim result.total() == 5
+  claim every wish: Wish {
+    result.get(wish) == Ward.all.count(ward => @winner(ward) == wish)
+  }
 
   Tally.by(wish => @tallies.count(tally => tally.winner() == wish))
 }

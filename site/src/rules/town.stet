@@ -50,12 +50,23 @@ pub fn Town.household_at(self, plot: Plot) -> read Household? {
 
 // A household is pleased if it lives next door to the building that it wished for.
 pub fn Town.is_pleased(self, plot: Plot) -> Bool {
+  claim result
+    == (@lots[plot] is :built(:house(family)) and any next in neighbors(plot) {
+      @lots[next] is :built(:building(built)) and built == family.wish
+    })
+
   household = @household_at(plot) else return false
   neighbors(plot).any(next => @lots[next] == :built(:building(household.wish)))
 }
 
 // A household that's pleased takes in a lodger, who shares its wish.
 pub fn Town.residents_at(self, plot: Plot) -> u8 {
+  claim Int(result) == match @lots[plot] {
+    :built(:house(family)) if @is_pleased(plot) => family.size + 1
+    :built(:house(family)) => family.size
+    else => 0
+  }
+
   household = @household_at(plot) else return 0
   u8(household.size + if @is_pleased(plot) { 1 } else { 0 })
 }
