@@ -48,8 +48,23 @@ pub fn hand_over(owners: Owners, land: [Plot], from: Ward, to: Ward) -> Owners {
   changed
 }
 
+// The plots that are in different wards on the two maps.
+pub fn changed_land(before: Owners, after: Owners) -> List<Plot> {
+  claim every plot: Plot { result.has(plot) == (after[plot] != before[plot]) }
+  claim result.all_distinct(plot => plot)
+
+  proof island.each_plot_is_listed_once()
+  plots.filter(plot => after[plot] != before[plot])
+}
+
 // Whoever leaves one ward joins the other, and the rest keep their people.
-proof fn people_follow_land(before: Owners, after: Owners, census: Census, from: Ward, to: Ward) {
+pub proof fn people_follow_land(
+  before: Owners,
+  after: Owners,
+  census: Census,
+  from: Ward,
+  to: Ward,
+) {
   require from != to and is_handover(before, after, from, to)
   claim population(after, census, from) + population(after, census, to)
     == population(before, census, from) + population(before, census, to)
@@ -57,6 +72,25 @@ proof fn people_follow_land(before: Owners, after: Owners, census: Census, from:
     ward == from
       or ward == to
       or population(after, census, ward) == population(before, census, ward)
+  }
+}
+
+// A ward loses just the people who live on the land that it gives up.
+pub proof fn land_carries_its_people(
+  before: Owners,
+  after: Owners,
+  census: Census,
+  from: Ward,
+  to: Ward,
+  land: [Plot],
+) {
+  require is_handover(before, after, from, to)
+  claim land.filter(plot => after[plot] != before[plot]).sum(plot => Int(census[plot]))
+    == land.sum(plot => if before[plot] == from { Int(census[plot]) } else { 0 })
+      - land.sum(plot => if after[plot] == from { Int(census[plot]) } else { 0 })
+
+  if land.size > 0 {
+    land_carries_its_people(before, after, census, from, to, land[1..])
   }
 }
 

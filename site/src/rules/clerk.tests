@@ -31,7 +31,7 @@ test "a ward can't take people from one that it doesn't border" {
 
 test "a ward reaches across empty land for a house, and the clerk notes the numbers" {
   expect tidy(WardMap(), census_of([(8, 4), (9, 1)])).amendments
-    == [Amendment { from: :adder, to: :bootlace, land: [10, 9], people: 1, crowded: 5, sparse: 0 }]
+    == [Amendment { from: :adder, to: :bootlace, land: [9, 10], people: 1, crowded: 5, sparse: 0 }]
 }
 
 test "the clerk refuses a proposal that's no better, or that leaves a ward in pieces" {
@@ -43,6 +43,13 @@ test "the clerk refuses a proposal that's no better, or that leaves a ward in pi
   }
 
   expect map == WardMap()
+}
+
+test "the minutes leave out land that a proposal names twice, or that isn't the ward's to give" {
+  var map = WardMap()
+  proposal = survey.Proposal { from: :adder, to: :bootlace, land: [10, 9, 9, 90] }
+  expect amend(edit map, census_of([(8, 4), (9, 1), (90, 2)]), proposal)
+    == Amendment { from: :adder, to: :bootlace, land: [9, 10], people: 1, crowded: 5, sparse: 0 }
 }
 
 test "once the clerk has finished, he has nothing to add" (houses: List<(Plot, u8)>) {

@@ -17,6 +17,16 @@ pub const plots: List<Plot> = List.filled_by(plot_count, index => Plot(index))
 const hexes: List<Hex> = lay_out()
 const neighbor_lists: List<List<Plot>> = plots.map(find_neighbors)
 
+// So a count that goes through `plots` misses nobody, and meets nobody twice.
+pub proof fn each_plot_is_listed_once() {
+  claim every plot: Plot { plots.has(plot) }
+  claim plots.all_distinct(plot => plot)
+
+  prove plots.size == plot_count
+  prove every plot: Plot { plots[plot] == plot }
+  prove every plot: Plot { plots.has(plot) } by { prove plots[plot] == plot }
+}
+
 fn lay_out() -> List<Hex> {
   var land = List<Hex>()
   for row in -radius..=radius {

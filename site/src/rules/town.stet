@@ -36,6 +36,9 @@ pub fn Town.place(edit self, plot: Plot, tile: Tile) -> List<Amendment> {
   // They depend on nothing but the old boundaries, and how many people live on each plot.
   claim @map == clerk.tidy(old @map, @census()).map
 
+  // The amendments are an exact account of what has changed on the map.
+  claim clerk.are_true_minutes(result, old @map, @map, @census())
+
   @lots[plot] = :built(tile)
   ruling = clerk.tidy(@map, @census())
   @map = ruling.map

@@ -1,5 +1,5 @@
 import test_tabs { css, open_tab }
-import ../helpers { first_term, label_of, open_saved_game, play }
+import ../helpers { first_term, fountain_plot, label_of, open_saved_game, play }
 
 test "the clerk's minutes say what he did to the map" with test_tabs {
   tab = open_tab("/")
@@ -8,6 +8,18 @@ test "the clerk's minutes say what he did to the map" with test_tabs {
   play(tab, [45])
   expect tab.texts(css(".desk li")) == ["Conger (5) gives 2 people to Bootlace (2)."]
   expect label_of(tab, 67) == "The Yeos, 2 people for parks, in Bootlace"
+}
+
+test "when a move brings two amendments, the second starts where the first ended" with test_tabs {
+  tab = open_saved_game(fountain_plot[..5])
+  expect tab.texts(css(".poll .name"))[2..] == ["Conger 6", "Dachshund 5", "Earthworm 3"]
+  play(tab, [73])
+  expect label_of(tab, 73) == "The Bagshaws, 3 people for markets, in Conger"
+  expect tab.texts(css(".desk li")) == [
+    "Conger (9) gives 2 people to Dachshund (5).",
+    "Dachshund (7) gives 2 people to Earthworm (3).",
+  ]
+  expect tab.texts(css(".poll .name"))[2..] == ["Conger 7", "Dachshund 5", "Earthworm 5"]
 }
 
 test "the clerk doesn't call the wards equal when they aren't" with test_tabs {
