@@ -1,5 +1,6 @@
 // The order of play: ten households, an election, the five buildings that it chose, and so on.
 import ./arrivals { TownNumber, term_count, turn_count, turns_per_term }
+import ./balance { imbalance, is_no_more_extreme }
 import ./clerk { Amendment }
 import ./election { Election }
 import ./island { Plot, plots }
@@ -35,6 +36,14 @@ pub fn Game.new(number: TownNumber) -> Game {
 
 // The tile that's to be placed next, or none once the game is over.
 pub fn Game.tile_in_hand(self) -> Tile? {
+  claim match result {
+    some(:building(wish)) => @orders.size > 0 and wish == @orders[0].building
+    some(:house(household)) => @orders.is_empty()
+      and @turns_taken < @newcomers.size
+      and household == @newcomers[@turns_taken]
+    none => @orders.is_empty() and @turns_taken >= @newcomers.size
+  }
+
   if @orders.first() is some(order) { return :building(order.building) }
   :house(try @newcomers.get(@turns_taken))
 }
@@ -51,9 +60,25 @@ pub fn Game.is_over(self) -> Bool { @tile_in_hand() is none }
 
 pub fn Game.has_election_to_come(self) -> Bool { @elections.size < term_count }
 
+// Whether a building is in hand, and belongs to another ward that has room for it.
+spec fn Game.is_in_wrong_ward(self, plot: Plot) -> Bool {
+  @orders.size > 0 and @town.map.owners[plot] != @orders[0].ward and any site: Plot {
+    @town.map.owners[site] == @orders[0].ward and @town.lots[site] is :vacant
+  }
+}
+
 // Why the tile in hand can't go on this plot, if it can't. A building belongs in the ward that
 // voted for it, unless that ward is full.
 pub fn Game.objection_to(self, plot: Plot) -> Refusal? {
+  claim match result {
+    none =>
+      @tile_in_hand() is not none and @town.lots[plot] is :vacant and not @is_in_wrong_ward(plot)
+    some(:game_over) => @tile_in_hand() is none
+    some(:taken) => @town.lots[plot] is not :vacant
+    some(:outside(site)) => @is_in_wrong_ward(plot) and site == @orders[0].ward
+  }
+
+  proof island.each_plot_is_listed_once()
   if @is_over() { return :game_over }
   if @town.lots[plot] is not :vacant { return :taken }
   ward = try @building_site()
@@ -76,10 +101,40 @@ pub fn Game.play(edit self, plot: Plot) {
     old @tile_in_hand() is some(held) and @town.lots[plot] == :built(held)
   }
 
+  // No other plot changes, so those that were vacant still are.
+  claim every other: Plot {
+    other == plot or @town.lots[other] == (old @town).lots[other]
+  }
+
   // Nothing that has been built is ever built over.
   claim every other: Plot {
     (old @town).lots[other] is :vacant or @town.lots[other] == (old @town).lots[other]
   }
+
+  // The map is the clerk's, drawn from the old one and a count of heads, and so are the minutes.
+  claim if succeeds { @town.map == clerk.tidy((old @town).map, @town.census()).map }
+  claim if succeeds {
+    clerk.are_true_minutes(@amendments, (old @town).map, @town.map, @town.census())
+  }
+
+  // Whoever lives here now is never worse shared out than the old map would have left them.
+  claim @town.map == (old @town).map
+    or imbalance(@town.map.owners, @town.census())
+      < imbalance((old @town).map.owners, @town.census())
+  claim is_no_more_extreme((old @town).map.owners, @town.map.owners, @town.census())
+
+  // A building uses up its own order and no other, and takes no turn.
+  claim if succeeds and old @orders.size > 0 {
+    @orders == (old @orders)[1..] and @turns_taken == old @turns_taken
+  }
+
+  // A household takes one turn, and only an election brings new orders.
+  claim if succeeds and old @orders.size == 0 {
+    @turns_taken == old @turns_taken + 1
+      and (@orders.is_empty() or @elections.size > old @elections.size)
+  }
+
+  claim @newcomers == old @newcomers
 
   // An election is a count of the town as this move leaves it.
   claim @elections == old @elections or @elections == old @elections + [election.hold(@town)]
