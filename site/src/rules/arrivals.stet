@@ -34,6 +34,8 @@ const surnames: List<Text> = [
 ]
 
 pub fn deal(number: TownNumber) -> Arrivals {
+  claim result.founders.size == 5 and result.newcomers.size == 40
+
   var rng = random.new(number)
   var mix = shuffled(founding_wishes, edit rng).map(wish => (wish, FamilySize(2)))
   for _ in 0..term_count { mix.append(shuffled(term_mix, edit rng)) }

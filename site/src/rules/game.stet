@@ -26,11 +26,42 @@ pub type Game {
 }
   // There has been an election for every ten turns.
   claim @elections.size == @turns_taken / 10
+  // A game has forty turns.
+  claim @turns_taken <= @newcomers.size and @newcomers.size == 40
+  // Each building that was won is standing or on order, and there are no others.
+  claim every wish: Wish {
+    @town.standing(wish) + @orders.count(order => order.building == wish) == wins(@elections, wish)
+  }
+  // There's room for the households and the buildings that are still to come.
+  claim @town.vacancies() >= (40 - @turns_taken) + @orders.size + 5 * (4 - @elections.size)
+
+// How many times a ward has chosen this building.
+pub spec fn wins(elections: [Election], wish: Wish) -> Int {
+  elections.sum(count => Ward.all.count(ward => count.winner(ward) == wish))
+}
+
+// The player is never left holding a tile that can't go anywhere.
+pub proof fn there_is_always_a_move(played: Game) {
+  claim played.is_over() or any plot: Plot { played.objection_to(plot) is none }
+}
+
+// A game doesn't end until all four elections have been held, and their buildings are up.
+pub proof fn a_finished_town_has_what_it_voted_for(played: Game) {
+  require played.is_over()
+  claim played.turns_taken == 40 and played.elections.size == 4
+  claim every wish: Wish { played.town.standing(wish) == wins(played.elections, wish) }
+}
 
 pub fn Game.new(number: TownNumber) -> Game {
   arrivals.Arrivals { founders, newcomers } = arrivals.deal(number)
   var founded = Town()
-  for (plot, household) in founders { _ = founded.place(plot, :house(household)) }
+  for at, (plot, household) in founders {
+    invariant founded.vacancies() >= 86 - at
+    invariant every wish: Wish { founded.standing(wish) == 0 }
+
+    _ = founded.place(plot, :house(household))
+  }
+
   Game { town: founded, newcomers }
 }
 
@@ -165,5 +196,7 @@ pub fn Game.play(edit self, plot: Plot) {
 
 // The buildings that the elections have supplied, whether or not they've been placed yet.
 pub fn Game.buildings_won(self) -> Tally {
+  claim every wish: Wish { result.get(wish) == wins(@elections, wish) }
+
   Tally.by(wish => @elections.sum(count => count.wards_won().get(wish)))
 }

@@ -38,11 +38,9 @@ test "a tile can't go on a hall or a house, and a building can't go in another w
 
 test "a full ward's building may go anywhere" {
   var game = Game(1)
-  game.orders = List.filled(40, Order { ward: :adder, building: :park })
-  var rng = random.new(1)
-  while game.building_site() == :adder { play_anywhere(edit game, edit rng) }
+  for plot in [9, 3, 1, 10, 17, 16, 4, 5, 7, 0] { game.play(plot) }
   vacant = plots.filter(plot => game.town.lots[plot] is :vacant)
-  expect not game.orders.is_empty() and not vacant.is_empty()
+  expect game.orders[0].ward == :adder and game.building_site() is none and not vacant.is_empty()
   expect vacant.all(plot => game.town.ward_of(plot) != :adder and game.objection_to(plot) is none)
 }
 

@@ -14,7 +14,17 @@ pub type Lot = vacant | hall | built(Tile)
 pub type Town { pub readonly lots: List<Lot>, pub readonly map: WardMap }
   where lots.size == plot_count
 
+pub spec fn Town.vacancies(self) -> Int { @lots.count(lot => lot is :vacant) }
+
+// How many of these buildings have gone up.
+pub spec fn Town.standing(self, wish: Wish) -> Int {
+  @lots.count(lot => lot is :built(:building(built)) and built == wish)
+}
+
 pub fn Town.new() -> Town {
+  claim result.vacancies() >= plot_count - 5
+  claim every wish: Wish { result.standing(wish) == 0 }
+
   var lots = List.filled(plot_count, Lot.vacant)
   for ward in Ward.all { lots[ward.hall] = :hall }
   Town { lots, map: WardMap() }
@@ -25,6 +35,10 @@ pub fn Town.place(edit self, plot: Plot, tile: Tile) -> List<Amendment> {
   require @lots[plot] is :vacant
   claim @lots[plot] == :built(tile)
   claim every other: Plot { other == plot or @lots[other] == (old @lots)[other] }
+  claim @vacancies() == old @vacancies() - 1
+  claim every wish: Wish {
+    @standing(wish) == (old self).standing(wish) + if tile == :building(wish) { 1 } else { 0 }
+  }
 
   // The boundaries stay where they were, unless moving them has improved the balance.
   claim @map == old @map
