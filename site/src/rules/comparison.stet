@@ -1,6 +1,7 @@
 // The town that people wanted, beside the town that they got.
 import ./election
 import ./game { Game }
+import ./wards { Ward }
 import ./wishes { Tally, Wish }
 
 pub data Comparison {
@@ -13,9 +14,50 @@ pub data Comparison {
   is_forecast: Bool,
 }
 
+// How far a wish's share is above its exact one, where a whole thing counts as `votes.total()`.
+spec fn excess(shares: Tally, votes: Tally, wish: Wish) -> Int {
+  opaque
+  shares.get(wish) * votes.total() - shares.total() * votes.get(wish)
+}
+
+// No share is a whole thing away from the exact one, and passing a thing from one wish to another
+// would bring them no closer.
+spec fn is_in_proportion(shares: Tally, votes: Tally) -> Bool {
+  every wish: Wish {
+    excess(shares, votes, wish).abs() < votes.total() and every other: Wish {
+      excess(shares, votes, wish) - excess(shares, votes, other) <= votes.total()
+    }
+  }
+}
+
 pub fn compare(played: Game) -> Comparison {
   claim result.residents.total() == played.town.residents()
   claim result.wanted.total() == result.got.total()
+  claim result.is_forecast == (played.turns_taken < 10)
+
+  // The town that they got is the winners of the elections, or before those, of a vote today.
+  claim every wish: Wish {
+    result.got.get(wish)
+      == if result.is_forecast {
+        Ward.all.count(ward => election.hold(played.town).winner(ward) == wish)
+      } else {
+        game.wins(played.elections, wish)
+      }
+  }
+
+  // So it shows no building that isn't on the map or in line, and leaves none out.
+  claim every wish: Wish {
+    result.is_forecast
+      or result.got.get(wish)
+        == played.town.standing(wish) + played.orders.count(order => order.building == wish)
+  }
+
+  // The town that they wanted is shared out by the wishes of everyone who lives there today.
+  claim every wish: Wish {
+    result.residents.get(wish) == Ward.all.sum(ward => election.voters(played.town, ward, wish))
+  }
+
+  claim is_in_proportion(result.wanted, result.residents)
 
   is_forecast = played.elections.is_empty()
   got = if is_forecast { election.hold(played.town).wards_won() } else { played.buildings_won() }
@@ -27,7 +69,12 @@ pub fn compare(played: Game) -> Comparison {
 pub fn Comparison.surplus(self, wish: Wish) -> Int { @got.get(wish) - @wanted.get(wish) }
 
 // How many buildings would have to be swapped to turn one town into the other.
-pub fn Comparison.difference(self) -> Int { Wish.all.sum(wish => max(@surplus(wish), 0)) }
+pub fn Comparison.difference(self) -> Int {
+  // It's those that are left once the two towns' buildings have been paired off.
+  claim result == Wish.all.sum(wish => @got.get(wish) - min(@got.get(wish), @wanted.get(wish)))
+
+  Wish.all.sum(wish => max(@surplus(wish), 0))
+}
 
 // Shares out whole things, such as buildings or percentage points, in proportion to the votes. Each
 // wish gets its share rounded down, and what's left goes to those that lost most in the rounding.
@@ -41,12 +88,24 @@ pub fn share_out(things: Int, votes: Tally) -> Tally {
     (result.get(wish) * votes.total() - things * votes.get(wish)).abs() < votes.total()
   }
 
+  claim is_in_proportion(result, votes)
+
   rounded = Tally.by(wish => things * votes.get(wish) / votes.total())
   lost = Tally.by(wish => things * votes.get(wish) % votes.total())
   spare = things - rounded.total()
   prove spare * votes.total() == lost.total()
   prove 0 <= spare <= 2
-  Tally.by(wish => rounded.get(wish) + if rank(lost, wish) < spare { 1 } else { 0 })
+  shares = Tally.by(wish => rounded.get(wish) + if rank(lost, wish) < spare { 1 } else { 0 })
+  prove shares.total() == things
+  prove every wish: Wish { 0 <= lost.get(wish) < votes.total() }
+  prove every wish: Wish {
+    excess(shares, votes, wish)
+      == (if rank(lost, wish) < spare { votes.total() } else { 0 }) - lost.get(wish)
+  } by {
+    cases wish
+  }
+
+  shares
 }
 
 // How many wishes are ahead of this one, counting those that tie with it and are cheaper.
