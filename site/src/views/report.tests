@@ -4,42 +4,86 @@ import ../rules/wishes { Wish }
 
 with test_tabs
 
-fn finish_game(commission: Str) -> BrowserTab {
-  tab = open_saved_game(fountain_plot, commission: commission)
+// Whole games in town 1, a term to a line, that win the other two commissions.
+const market_forces: List<Int> = [
+  24, 44, 60, 35, 32, 53, 59, 17, 79, 81, 25, 49, 58, 73, 52,
+  55, 70, 26, 74, 21, 16, 34, 63, 51, 39, 10, 19, 83, 43, 14,
+  0, 3, 62, 46, 76, 4, 68, 1, 87, 13, 36, 45, 69, 65, 41,
+  37, 9, 22, 56, 28, 57, 66, 20, 18, 15, 86, 5, 90, 54, 61,
+]
+
+const honest_town: List<Int> = [
+  14, 0, 53, 56, 22, 63, 59, 38, 77, 55, 7, 48, 66, 64, 52,
+  15, 57, 75, 61, 6, 68, 37, 1, 73, 51, 10, 69, 88, 35, 32,
+  9, 58, 45, 33, 62, 74, 87, 43, 60, 41, 24, 19, 83, 79, 21,
+  81, 16, 86, 31, 26, 44, 76, 13, 20, 23, 17, 11, 90, 65, 40,
+]
+
+const fountain_town: List<Int> = fountain_plot + [0]
+
+fn finish_game(moves: [Int], commission: Str) -> BrowserTab {
+  tab = open_saved_game(moves[..59], commission: commission)
   expect tab.is_visible("This is the last move.") and tab.is_visible("The last election is over")
-  play(tab, [0])
+  play(tab, moves[59..])
   wait(1s)
   tab
 }
 
+// These two count the parks, the markets and the fountains, in that order.
+fn buildings_in(tab: BrowserTab, place: Str) -> List<Int> {
+  Wish.all.map(wish => tab.count(css("{place} .building.wish-{wish.name}")))
+}
+
+fn residents_on_map(tab: BrowserTab) -> List<Int> {
+  Wish.all.map(
+    wish => tab.texts(css(".lots .house.wish-{wish.name}"))
+      .sum(size => size.to_int() else panic("a house has no number"))
+  )
+}
+
 test "careful placement fills the town with fountains, and earns three rosettes" {
-  tab = finish_game("fountains")
+  tab = finish_game(fountain_town, "fountains")
   expect tab.is_visible("Three rosettes! They’re measuring you for a statue.")
   expect tab.texts(css("dialog .goals .note")) == ["7 ahead", "12 of 11", "31 of 28"]
 
   // The report agrees with what stands on the map.
   expect tab.count(css(".lots .heart")) == 31
-  for place in [".lots", "dialog .got"] {
-    expect Wish.all.map(wish => tab.count(css("{place} .building.wish-{wish.name}"))) == [5, 3, 12]
-  }
+  for place in [".lots", "dialog .got"] { expect buildings_in(tab, place) == [5, 3, 12] }
 
-  residents = Wish.all.map(
-    wish => tab.texts(css(".lots .house.wish-{wish.name}"))
-      .sum(size => size.to_int() else panic("a house has no number"))
-  )
+  residents = residents_on_map(tab)
   expect residents.sum() == 110 + 31 and residents[2] < residents[0]
   expect tab.texts(css("dialog .wanted .note")) == ["If all 141 residents had an equal share"]
 }
 
-test "the same town earns an honest mayor nothing" {
-  tab = finish_game("fairness")
+test "all three rosettes of Market Forces can be won" {
+  tab = finish_game(market_forces, "markets")
+  expect tab.is_visible("Three rosettes! They’re measuring you for a statue.")
+  expect tab.texts(css("dialog .goals .note")) == ["9 ahead", "14 of 13", "35 of 30"]
+  expect buildings_in(tab, ".lots") == [5, 14, 1] and tab.count(css(".lots .heart")) == 35
+}
+
+test "all three rosettes of An Honest Town can be won" {
+  tab = finish_game(honest_town, "fairness")
+  expect tab.is_visible("Three rosettes! They’re measuring you for a statue.")
+  expect tab.texts(css("dialog .goals .note")) == ["0 off", "0 off", "44 of 38"]
+  expect tab.count(css(".lots .heart")) == 44
+
+  // Their exact shares of 20 buildings are 8.44, 6.49 and 5.06.
+  expect residents_on_map(tab) == [65, 50, 39]
+  for place in [".lots", "dialog .got", "dialog .wanted"] {
+    expect buildings_in(tab, place) == [8, 7, 5]
+  }
+}
+
+test "the town of fountains earns an honest mayor nothing" {
+  tab = finish_game(fountain_town, "fairness")
   expect tab.is_visible("No rosettes. The wards wriggled free.")
   expect tab.count(css("dialog .met")) == 0
   expect tab.texts(css("dialog .goals .note")) == ["6 off", "6 off", "31 of 38"]
 }
 
 test "a finished town takes no more tiles, and can be played again from its report" {
-  tab = finish_game("fountains")
+  tab = finish_game(fountain_town, "fountains")
   read_the_news(tab)
   play(tab, [45])
   expect tab.is_visible("The town is finished.")
