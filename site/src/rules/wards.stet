@@ -15,7 +15,7 @@ pub type Owners = [Ward; plot_count]
 
 // Whether someone could walk to this plot from its ward's hall in so many steps, going from
 // neighbor to neighbor and never leaving the ward.
-spec fn is_walk_from_hall(owners: Owners, plot: Plot, steps: Int) -> Bool {
+pub spec fn is_walk_from_hall(owners: Owners, plot: Plot, steps: Int) -> Bool {
   decreases max(steps, 0)
 
   if steps <= 0 { return plot == owners[plot].hall }
@@ -26,8 +26,14 @@ spec fn is_walk_from_hall(owners: Owners, plot: Plot, steps: Int) -> Bool {
   }
 }
 
-spec fn is_joined_to_hall(owners: Owners, plot: Plot) -> Bool {
+pub spec fn is_joined_to_hall(owners: Owners, plot: Plot) -> Bool {
   any steps: Int { steps >= 0 and is_walk_from_hall(owners, plot, steps) }
+}
+
+// Whether every ward has its hall, and is in one piece.
+pub spec fn is_whole(owners: Owners) -> Bool {
+  (every ward: Ward { owners[ward.hall] == ward })
+    and every plot: Plot { is_joined_to_hall(owners, plot) }
 }
 
 pub type WardMap { pub readonly owners: Owners }
@@ -52,6 +58,7 @@ pub fn WardMap.new() -> WardMap {
 // Returns none if a ward would lose its hall, or be in pieces.
 pub fn WardMap.checked(owners: Owners) -> WardMap? {
   claim if result is some(map) { map.owners == owners }
+  claim (result is not none) == is_whole(owners)
 
   if Ward.all.any(ward => owners[ward.hall] != ward) { return none }
   if joined_to_halls(owners).has(false) { return none }
@@ -60,26 +67,73 @@ pub fn WardMap.checked(owners: Owners) -> WardMap? {
 
 // Spreads out from each hall through its ward, and marks the plots that it gets to.
 pub fn joined_to_halls(owners: Owners) -> [Bool; plot_count] {
+  claim every plot: Plot { result[plot] == is_joined_to_hall(owners, plot) }
   claim every plot: Plot {
-    if result[plot] { is_joined_to_hall(owners, plot) }
+    if result[plot] { has_spread_from(owners, result, plot) }
   }
 
   var is_joined = [false; plot_count]
   var pending = List<(Plot, Int)>()
-  for ward in Ward.all {
+  for at, ward in Ward.all {
+    invariant every plot: Plot {
+      is_joined[plot] == (plot == owners[plot].hall and Int(owners[plot]) < at)
+    }
+
+    invariant every plot: Plot {
+      if is_joined[plot] {
+        any found in pending { found.0 == plot }
+      }
+    }
+
+    invariant is_joined.count(mark => mark) == pending.size
+
     if owners[ward.hall] != ward { continue }
     is_joined[ward.hall] = true
     pending.push((ward.hall, 0))
   }
 
   // No plot is pending more than once.
-  for _ in 0..plot_count {
+  for done in 0..plot_count {
+    invariant is_joined.count(mark => mark) == done + pending.size
+    invariant every plot: Plot {
+      if plot == owners[plot].hall { is_joined[plot] }
+    }
+
+    invariant every plot: Plot {
+      if is_joined[plot] { is_joined_to_hall(owners, plot) }
+    }
+
+    invariant every plot: Plot {
+      if is_joined[plot] {
+        has_spread_from(owners, is_joined, plot) or any found in pending { found.0 == plot }
+      }
+    }
+
     invariant every found in pending {
       found.1 >= 0 and is_walk_from_hall(owners, found.0, found.1)
     }
 
     (plot, steps) = pending.pop() else break
-    for next in neighbors(plot) {
+    for at, next in neighbors(plot) {
+      invariant is_joined.count(mark => mark) == done + 1 + pending.size
+      invariant every other: Plot {
+        if other == owners[other].hall { is_joined[other] }
+      }
+
+      invariant every other: Plot {
+        if is_joined[other] { is_joined_to_hall(owners, other) }
+      }
+
+      invariant every other: Plot {
+        if is_joined[other] and other != plot {
+          has_spread_from(owners, is_joined, other) or any found in pending { found.0 == other }
+        }
+      }
+
+      invariant every seen in neighbors(plot)[..at] {
+        if owners[seen] == owners[plot] { is_joined[seen] }
+      }
+
       if owners[next] != owners[plot] or is_joined[next] { continue }
       prove is_walk_from_hall(owners, next, steps + 1)
       is_joined[next] = true
@@ -87,5 +141,47 @@ pub fn joined_to_halls(owners: Owners) -> [Bool; plot_count] {
     }
   }
 
+  prove every plot: Plot {
+    if is_joined[plot] { has_spread_from(owners, is_joined, plot) }
+  }
+
+  prove every plot: Plot {
+    if is_joined_to_hall(owners, plot) { is_joined[plot] }
+  } by {
+    prove every steps: Int {
+      if is_walk_from_hall(owners, plot, steps) { is_joined[plot] }
+    } by {
+      marks_follow_walks(owners, is_joined, plot, steps)
+    }
+  }
+
   is_joined
+}
+
+// Whether each of a plot's neighbors in the same ward is marked.
+spec fn has_spread_from(owners: Owners, is_marked: [Bool; plot_count], plot: Plot) -> Bool {
+  every next in neighbors(plot) {
+    if owners[next] == owners[plot] { is_marked[next] }
+  }
+}
+
+proof fn marks_follow_walks(owners: Owners, is_marked: [Bool; plot_count], end: Plot, steps: Int) {
+  require every plot: Plot {
+    if plot == owners[plot].hall { is_marked[plot] }
+  }
+
+  require every plot: Plot {
+    if is_marked[plot] { has_spread_from(owners, is_marked, plot) }
+  }
+
+  claim if is_walk_from_hall(owners, end, steps) { is_marked[end] }
+  decreases max(steps, 0)
+
+  if steps > 0 {
+    prove every previous: Plot {
+      if is_walk_from_hall(owners, previous, steps - 1) { is_marked[previous] }
+    } by {
+      marks_follow_walks(owners, is_marked, previous, steps - 1)
+    }
+  }
 }
