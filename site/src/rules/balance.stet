@@ -36,9 +36,25 @@ pub spec fn is_handover(before: Owners, after: Owners, from: Ward, to: Ward) -> 
   }
 }
 
+// Whether `from` has lost some people, but too few to leave it as small as `to` was.
+pub spec fn narrows_the_gap(
+  before: Owners,
+  after: Owners,
+  census: Census,
+  from: Ward,
+  to: Ward,
+) -> Bool {
+  population(before, census, to)
+    < population(after, census, from)
+    < population(before, census, from)
+}
+
 // Gives `to` whichever of these plots belong to `from`.
 pub fn hand_over(owners: Owners, land: [Plot], from: Ward, to: Ward) -> Owners {
   claim is_handover(owners, result, from, to)
+  claim every plot: Plot {
+    result[plot] == if land.has(plot) and owners[plot] == from { to } else { owners[plot] }
+  }
 
   var changed = owners
   for plot in land {
@@ -103,9 +119,7 @@ pub proof fn evening_two_wards_helps(
   to: Ward,
 ) {
   require is_handover(before, after, from, to)
-  require population(before, census, to)
-    < population(after, census, from)
-    < population(before, census, from)
+  require narrows_the_gap(before, after, census, from, to)
   claim imbalance(after, census) < imbalance(before, census)
   claim is_no_more_extreme(before, after, census)
 

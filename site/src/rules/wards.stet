@@ -26,8 +26,13 @@ pub spec fn is_walk_from_hall(owners: Owners, plot: Plot, steps: Int) -> Bool {
   }
 }
 
+// A number of steps with no limit, so that any walk can go one step further.
+pub spec data Walk { steps: Int }
+
 pub spec fn is_joined_to_hall(owners: Owners, plot: Plot) -> Bool {
-  any steps: Int { steps >= 0 and is_walk_from_hall(owners, plot, steps) }
+  any walk: Walk {
+    walk.steps >= 0 and is_walk_from_hall(owners, plot, walk.steps)
+  }
 }
 
 // Whether every ward has its hall, and is in one piece.
@@ -68,94 +73,62 @@ pub fn WardMap.checked(owners: Owners) -> WardMap? {
 // Spreads out from each hall through its ward, and marks the plots that it gets to.
 pub fn joined_to_halls(owners: Owners) -> [Bool; plot_count] {
   claim every plot: Plot { result[plot] == is_joined_to_hall(owners, plot) }
-  claim every plot: Plot {
-    if result[plot] { has_spread_from(owners, result, plot) }
-  }
 
   var is_joined = [false; plot_count]
-  var pending = List<(Plot, Int)>()
+  var pending = List<Plot>()
   for at, ward in Ward.all {
+    invariant is_joined.count(mark => mark) == pending.size
     invariant every plot: Plot {
       is_joined[plot] == (plot == owners[plot].hall and Int(owners[plot]) < at)
+        and is_joined[plot] == pending.has(plot)
     }
-
-    invariant every plot: Plot {
-      if is_joined[plot] {
-        any found in pending { found.0 == plot }
-      }
-    }
-
-    invariant is_joined.count(mark => mark) == pending.size
 
     if owners[ward.hall] != ward { continue }
     is_joined[ward.hall] = true
-    pending.push((ward.hall, 0))
+    pending.push(ward.hall)
   }
+
+  proof halls_are_joined(owners)
 
   // No plot is pending more than once.
   for done in 0..plot_count {
     invariant is_joined.count(mark => mark) == done + pending.size
-    invariant every plot: Plot {
-      if plot == owners[plot].hall { is_joined[plot] }
-    }
+    invariant is_right_so_far(owners, is_joined, pending, none)
 
-    invariant every plot: Plot {
-      if is_joined[plot] { is_joined_to_hall(owners, plot) }
-    }
-
-    invariant every plot: Plot {
-      if is_joined[plot] {
-        has_spread_from(owners, is_joined, plot) or any found in pending { found.0 == plot }
-      }
-    }
-
-    invariant every found in pending {
-      found.1 >= 0 and is_walk_from_hall(owners, found.0, found.1)
-    }
-
-    (plot, steps) = pending.pop() else break
+    plot = pending.pop() else break
     for at, next in neighbors(plot) {
       invariant is_joined.count(mark => mark) == done + 1 + pending.size
-      invariant every other: Plot {
-        if other == owners[other].hall { is_joined[other] }
-      }
-
-      invariant every other: Plot {
-        if is_joined[other] { is_joined_to_hall(owners, other) }
-      }
-
-      invariant every other: Plot {
-        if is_joined[other] and other != plot {
-          has_spread_from(owners, is_joined, other) or any found in pending { found.0 == other }
-        }
-      }
-
+      invariant is_right_so_far(owners, is_joined, pending, plot)
       invariant every seen in neighbors(plot)[..at] {
-        if owners[seen] == owners[plot] { is_joined[seen] }
+        owners[seen] != owners[plot] or is_joined[seen]
       }
 
       if owners[next] != owners[plot] or is_joined[next] { continue }
-      prove is_walk_from_hall(owners, next, steps + 1)
+      proof joins_its_neighbor(owners, plot, next)
       is_joined[next] = true
-      pending.push((next, steps + 1))
+      pending.push(next)
     }
   }
 
-  prove every plot: Plot {
-    if is_joined[plot] { has_spread_from(owners, is_joined, plot) }
-  }
-
-  prove every plot: Plot {
-    if is_joined_to_hall(owners, plot) { is_joined[plot] }
-  } by {
-    prove every steps: Int {
-      if is_walk_from_hall(owners, plot, steps) { is_joined[plot] }
-    } by {
-      marks_follow_walks(owners, is_joined, plot, steps)
-    }
-  }
-
+  proof marks_reach_everywhere(owners, is_joined)
   is_joined
+}
+
+// The halls are marked, no mark is wrong, and each has spread unless it's pending or in hand.
+spec fn is_right_so_far(
+  owners: Owners,
+  is_marked: [Bool; plot_count],
+  pending: [Plot],
+  in_hand: Plot?,
+) -> Bool {
+  (every plot in pending { is_marked[plot] }) and every plot: Plot {
+    if is_marked[plot] {
+      is_joined_to_hall(owners, plot)
+        and (in_hand == plot or pending.has(plot) or has_spread_from(owners, is_marked, plot))
+    } else {
+      plot != owners[plot].hall
+    }
+  }
 }
 
 // Whether each of a plot's neighbors in the same ward is marked.
@@ -165,23 +138,68 @@ spec fn has_spread_from(owners: Owners, is_marked: [Bool; plot_count], plot: Plo
   }
 }
 
-proof fn marks_follow_walks(owners: Owners, is_marked: [Bool; plot_count], end: Plot, steps: Int) {
-  require every plot: Plot {
-    if plot == owners[plot].hall { is_marked[plot] }
+pub proof fn halls_are_joined(owners: Owners) {
+  claim every plot: Plot { plot != owners[plot].hall or is_joined_to_hall(owners, plot) }
+
+  prove every plot: Plot { plot != owners[plot].hall or is_joined_to_hall(owners, plot) } by {
+    a_walk_joins(owners, plot, Walk { steps: 0 })
+  }
+}
+
+pub proof fn joins_its_neighbor(owners: Owners, plot: Plot, next: Plot) {
+  require neighbors(plot).has(next)
+  claim if is_joined_to_hall(owners, plot) and owners[next] == owners[plot] {
+    is_joined_to_hall(owners, next)
   }
 
-  require every plot: Plot {
-    if is_marked[plot] { has_spread_from(owners, is_marked, plot) }
+  prove every walk: Walk {
+    if walk.steps >= 0
+        and is_walk_from_hall(owners, plot, walk.steps)
+        and owners[next] == owners[plot] {
+      is_joined_to_hall(owners, next)
+    }
+  } by {
+    a_walk_joins(owners, next, Walk { steps: walk.steps + 1 })
   }
+}
 
-  claim if is_walk_from_hall(owners, end, steps) { is_marked[end] }
-  decreases max(steps, 0)
+pub proof fn a_walk_joins(owners: Owners, plot: Plot, walk: Walk) {
+  claim if walk.steps >= 0 and is_walk_from_hall(owners, plot, walk.steps) {
+    is_joined_to_hall(owners, plot)
+  }
+}
 
-  if steps > 0 {
-    prove every previous: Plot {
-      if is_walk_from_hall(owners, previous, steps - 1) { is_marked[previous] }
-    } by {
-      marks_follow_walks(owners, is_marked, previous, steps - 1)
+// Whether the halls are marked, and the marks have nowhere further to spread.
+spec fn has_spread_fully(owners: Owners, is_marked: [Bool; plot_count]) -> Bool {
+  every plot: Plot {
+    if is_marked[plot] {
+      has_spread_from(owners, is_marked, plot)
+    } else {
+      plot != owners[plot].hall
     }
   }
+}
+
+proof fn marks_reach_everywhere(owners: Owners, is_marked: [Bool; plot_count]) {
+  require has_spread_fully(owners, is_marked)
+  claim every plot: Plot { is_marked[plot] or not is_joined_to_hall(owners, plot) }
+
+  prove every walk: Walk {
+    every plot: Plot {
+      is_marked[plot] or not is_walk_from_hall(owners, plot, walk.steps)
+    }
+  } by {
+    marks_follow_walks(owners, is_marked, walk.steps)
+  }
+}
+
+proof fn marks_follow_walks(owners: Owners, is_marked: [Bool; plot_count], steps: Int) {
+  require has_spread_fully(owners, is_marked)
+  claim every plot: Plot {
+    is_marked[plot] or not is_walk_from_hall(owners, plot, steps)
+  }
+
+  decreases max(steps, 0)
+
+  if steps > 0 { marks_follow_walks(owners, is_marked, steps - 1) }
 }

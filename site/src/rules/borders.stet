@@ -1,0 +1,219 @@
+// The improvements that the clerk is proved never to miss: those that move a house on a border.
+import ./balance { Census, is_handover, narrows_the_gap, population }
+import ./island { Plot, neighbors, plots }
+import ./wards {
+  Owners, Ward, WardMap, is_joined_to_hall, is_walk_from_hall, is_whole, joins_its_neighbor,
+}
+
+// No house could go to a ward that it touches, by itself or with any other land, and leave the two
+// wards closer to equal.
+pub spec fn are_settled(map: WardMap, census: Census) -> Bool {
+  every house: Plot {
+    every to: Ward { not is_worth_moving(map, census, house, to) }
+  }
+}
+
+pub spec fn is_worth_moving(map: WardMap, census: Census, house: Plot, to: Ward) -> Bool {
+  census[house] > 0
+    and touches(map.owners, house, to)
+    and any better: WardMap { is_better_with(map.owners, better.owners, census, house, to) }
+}
+
+pub spec fn touches(owners: Owners, plot: Plot, ward: Ward) -> Bool {
+  any next: Plot { owners[next] == ward and neighbors(next).has(plot) }
+}
+
+// Whether land that includes this house has gone to `to`, and narrowed the gap.
+spec fn is_better_with(
+  before: Owners,
+  after: Owners,
+  census: Census,
+  house: Plot,
+  to: Ward,
+) -> Bool {
+  after[house] == to
+    and is_handover(before, after, before[house], to)
+    and narrows_the_gap(before, after, census, before[house], to)
+}
+
+// In `cut`, only the house has gone to `to`. In `after`, so has the land that this cut off.
+pub spec fn is_least_handover(
+  before: Owners,
+  cut: Owners,
+  after: Owners,
+  house: Plot,
+  to: Ward,
+) -> Bool {
+  every plot: Plot {
+    is_moved = before[plot] == before[house] and (plot == house or not is_joined_to_hall(cut, plot))
+    cut[plot] == (if plot == house { to } else { before[plot] })
+      and after[plot] == (if is_moved { to } else { before[plot] })
+  }
+}
+
+pub proof fn only_a_larger_ward_gives(map: WardMap, census: Census, house: Plot, to: Ward) {
+  require is_worth_moving(map, census, house, to)
+  claim population(map.owners, census, map.owners[house]) >= population(map.owners, census, to) + 2
+  claim house != map.owners[house].hall
+}
+
+// If any handover of a house would help, so would the least one. So that's the only one to try.
+pub proof fn the_least_handover_will_do(
+  map: WardMap,
+  cut: Owners,
+  after: Owners,
+  census: Census,
+  house: Plot,
+  to: Ward,
+) {
+  require is_worth_moving(map, census, house, to)
+  require is_least_handover(map.owners, cut, after, house, to)
+  claim is_whole(after)
+  claim narrows_the_gap(map.owners, after, census, map.owners[house], to)
+
+  from = map.owners[house]
+  only_a_larger_ward_gives(map, census, house, to)
+  wards.halls_are_joined(cut)
+  prove every ward: Ward { after[ward.hall] == ward }
+  prove every plot: Plot {
+    if map.owners[plot] != from { is_joined_to_hall(after, plot) }
+  } by {
+    stays_joined(map.owners, after, plot)
+  }
+
+  prove every next: Plot {
+    if map.owners[next] == to and neighbors(next).has(house) { is_joined_to_hall(after, house) }
+  } by {
+    joins_its_neighbor(after, next, house)
+  }
+
+  prove is_joined_to_hall(after, house)
+  prove every plot: Plot {
+    if map.owners[plot] == from { is_joined_to_hall(after, plot) }
+  } by {
+    prove every walk: wards.Walk {
+      if is_walk_from_hall(map.owners, plot, walk.steps) { is_joined_to_hall(after, plot) }
+    } by {
+      cut_off_land_follows(map.owners, cut, after, house, to, plot, walk.steps)
+    }
+  }
+
+  // It moves somebody, and nobody that a larger handover would leave behind.
+  island.each_plot_is_listed_once()
+  less_land_has_fewer_people(after, map.owners, census, from, plots)
+  prove plots.has(house) and after[house] != from
+  prove population(after, census, from) < population(map.owners, census, from)
+  prove every better: WardMap {
+    if is_better_with(map.owners, better.owners, census, house, to) {
+      population(better.owners, census, from) <= population(after, census, from)
+    }
+  } by {
+    prove every plot: Plot {
+      if better.owners[plot] == from { after[plot] == from }
+    } by {
+      stays_joined(better.owners, cut, plot)
+    }
+
+    less_land_has_fewer_people(better.owners, after, census, from, plots)
+  }
+}
+
+// Land that a house cuts off is joined to its new ward through that house.
+proof fn cut_off_land_follows(
+  before: Owners,
+  cut: Owners,
+  after: Owners,
+  house: Plot,
+  to: Ward,
+  end: Plot,
+  steps: Int,
+) {
+  require is_least_handover(before, cut, after, house, to) and is_joined_to_hall(after, house)
+  require before[end] == before[house]
+    and before[house] != to
+    and is_walk_from_hall(before, end, steps)
+  claim is_joined_to_hall(after, end)
+  decreases max(steps, 0)
+
+  if end == house { return }
+  if is_joined_to_hall(cut, end) {
+    stays_joined(cut, after, end)
+  } else if steps <= 0 {
+    wards.halls_are_joined(cut)
+  } else {
+    prove every previous: Plot {
+      if neighbors(previous).has(end)
+          and before[previous] == before[end]
+          and is_walk_from_hall(before, previous, steps - 1) {
+        is_joined_to_hall(after, end)
+      }
+    } by {
+      cut_off_land_follows(before, cut, after, house, to, previous, steps - 1)
+      joins_its_neighbor(cut, previous, end)
+      joins_its_neighbor(after, previous, end)
+    }
+  }
+}
+
+// A plot stays joined to its hall if its ward loses no land that was.
+proof fn stays_joined(before: Owners, after: Owners, end: Plot) {
+  require is_joined_to_hall(before, end) and keeps_joined_land(before, after, before[end])
+  claim is_joined_to_hall(after, end)
+
+  prove every walk: wards.Walk {
+    if walk.steps >= 0 and is_walk_from_hall(before, end, walk.steps) {
+      is_walk_from_hall(after, end, walk.steps)
+    }
+  } by {
+    the_walk_remains(before, after, end, walk.steps)
+  }
+}
+
+spec fn keeps_joined_land(before: Owners, after: Owners, ward: Ward) -> Bool {
+  every plot: Plot {
+    if before[plot] == ward and is_joined_to_hall(before, plot) { after[plot] == ward }
+  }
+}
+
+proof fn the_walk_remains(before: Owners, after: Owners, end: Plot, steps: Int) {
+  require steps >= 0
+    and is_walk_from_hall(before, end, steps)
+    and keeps_joined_land(before, after, before[end])
+  claim is_walk_from_hall(after, end, steps) and after[end] == before[end]
+  decreases steps
+
+  wards.a_walk_joins(before, end, wards.Walk { steps })
+
+  if steps > 0 {
+    prove every previous: Plot {
+      if before[previous] == before[end] and is_walk_from_hall(before, previous, steps - 1) {
+        is_walk_from_hall(after, previous, steps - 1) and after[previous] == before[end]
+      }
+    } by {
+      the_walk_remains(before, after, previous, steps - 1)
+    }
+  }
+}
+
+proof fn less_land_has_fewer_people(
+  less: Owners,
+  more: Owners,
+  census: Census,
+  ward: Ward,
+  land: [Plot],
+) {
+  require every plot: Plot {
+    if less[plot] == ward { more[plot] == ward }
+  }
+
+  spec fewer = land.sum(plot => if more[plot] == ward { Int(census[plot]) } else { 0 })
+    - land.sum(plot => if less[plot] == ward { Int(census[plot]) } else { 0 })
+  claim fewer >= 0
+  claim every lost in land {
+    if more[lost] == ward and less[lost] != ward { fewer >= census[lost] }
+  }
+
+  if land.size > 0 {
+    less_land_has_fewer_people(less, more, census, ward, land[1..])
+  }
+}
