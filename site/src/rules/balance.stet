@@ -49,12 +49,23 @@ pub spec fn narrows_the_gap(
     < population(before, census, from)
 }
 
+// Whether the plots that have gone to `to` are just those of this land that `from` had.
+pub spec fn is_handed_over(
+  before: Owners,
+  after: Owners,
+  land: [Plot],
+  from: Ward,
+  to: Ward,
+) -> Bool {
+  every plot: Plot {
+    after[plot] == if land.has(plot) and before[plot] == from { to } else { before[plot] }
+  }
+}
+
 // Gives `to` whichever of these plots belong to `from`.
 pub fn hand_over(owners: Owners, land: [Plot], from: Ward, to: Ward) -> Owners {
   claim is_handover(owners, result, from, to)
-  claim every plot: Plot {
-    result[plot] == if land.has(plot) and owners[plot] == from { to } else { owners[plot] }
-  }
+  claim is_handed_over(owners, result, land, from, to)
 
   var changed = owners
   for plot in land {

@@ -1,6 +1,7 @@
 // The clerk, who moves boundaries to even out the wards. He works from a census of heads, and this
 // module imports nothing that knows what anyone wishes for.
 import ./balance { Census, imbalance, is_handover, is_no_more_extreme, population }
+import ./borders
 import ./island { Plot, plots }
 import ./survey
 import ./wards { Owners, Ward, WardMap }
@@ -63,20 +64,38 @@ pub fn tidy(before: WardMap, census: Census) -> Ruling {
   claim is_no_more_extreme(before.owners, result.map.owners, census)
   claim are_true_minutes(result.amendments, before, result.map, census)
 
+  // He doesn't stop while a house on a border is worth moving.
+  claim borders.are_settled(result.map, census)
+
   var map = before, amendments = List<Amendment>()
   loop {
     invariant are_true_minutes(amendments, before, map, census)
     decreases imbalance(map.owners, census)
 
-    proposal = survey.best_proposal(map.owners, census) else break
-    amendments.push(amend(edit map, census, proposal) else break)
+    amendments.push(improve(edit map, census) else break)
   }
 
   Ruling { map, amendments }
 }
 
+// Carries out the best proposal that passes the clerk's checks.
+fn improve(edit map: WardMap, census: Census) -> Amendment? {
+  claim result is not none or borders.are_settled(map, census)
+
+  offered = survey.proposals(map, census)
+  for at, proposal in offered {
+    invariant map == old map
+    invariant every refused in offered[..at] { not survey.is_good(refused, map.owners, census) }
+
+    if amend(edit map, census, proposal) is some(amendment) { return amendment }
+  }
+
+  none
+}
+
 // Carries out a proposal if it brings the two wards closer to equal and leaves every ward whole.
 fn amend(edit map: WardMap, census: Census, proposal: survey.Proposal) -> Amendment? {
+  claim (result is not none) == survey.is_good(proposal, old map.owners, census)
   claim if result is none {
     map == old map
   } else {

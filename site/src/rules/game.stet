@@ -1,6 +1,7 @@
 // The order of play: ten households, an election, the five buildings that it chose, and so on.
 import ./arrivals { TownNumber, term_count, turn_count, turns_per_term }
 import ./balance { imbalance, is_no_more_extreme }
+import ./borders
 import ./clerk { Amendment }
 import ./election { Election }
 import ./island { Plot, plots }
@@ -153,6 +154,9 @@ pub fn Game.play(edit self, plot: Plot) {
     or imbalance(@town.map.owners, @town.census())
       < imbalance((old @town).map.owners, @town.census())
   claim is_no_more_extreme((old @town).map.owners, @town.map.owners, @town.census())
+
+  // No house on a border is left where moving it would help.
+  claim if succeeds { borders.are_settled(@town.map, @town.census()) }
 
   // A building uses up its own order and no other, and takes no turn.
   claim if succeeds and old @orders.size > 0 {

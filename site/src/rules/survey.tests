@@ -4,7 +4,6 @@ import random
 import ./arrivals { TownNumber }
 import ./game { Game }
 import ./island { distance }
-import ./wards { WardMap }
 
 // As much of a town as the clerk sees.
 data Headcount { owners: Owners, census: Census }

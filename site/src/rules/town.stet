@@ -1,5 +1,6 @@
 // What stands on each plot, who lives there, and which ward it's in.
 import ./balance { Census, imbalance }
+import ./borders
 import ./clerk { Amendment }
 import ./island { Plot, neighbors, plot_count, plots }
 import ./wards { Ward, WardMap }
@@ -49,6 +50,9 @@ pub fn Town.place(edit self, plot: Plot, tile: Tile) -> List<Amendment> {
 
   // They depend on nothing but the old boundaries, and how many people live on each plot.
   claim @map == clerk.tidy(old @map, @census()).map
+
+  // No house on a border is left where moving it would help.
+  claim borders.are_settled(@map, @census())
 
   // The amendments are an exact account of what has changed on the map.
   claim clerk.are_true_minutes(result, old @map, @map, @census())
