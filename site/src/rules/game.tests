@@ -11,6 +11,14 @@ fn game_after(moves: Int, number: TownNumber = 1) -> Game {
   game
 }
 
+test "every town number gives a game that starts with two people in each ward" {
+  set_time_limit(120s)
+  for number in 1..=arrivals.town_count {
+    sizes = election.hold(Game(number).town).tallies.map(tally => tally.total())
+    expect (number, sizes) == (number, [2, 2, 2, 2, 2])
+  }
+}
+
 test "the tenth household brings an election, whose winners are the next five tiles" {
   expect game_after(9).elections.is_empty()
   expect game_after(9).tiles_to_come().is_empty()
