@@ -51,12 +51,6 @@ pub spec fn is_least_handover(
   }
 }
 
-pub proof fn only_a_larger_ward_gives(map: WardMap, census: Census, house: Plot, to: Ward) {
-  require is_worth_moving(map, census, house, to)
-  claim population(map.owners, census, map.owners[house]) >= population(map.owners, census, to) + 2
-  claim house != map.owners[house].hall
-}
-
 // If any handover of a house would help, so would the least one. So that's the only one to try.
 pub proof fn the_least_handover_will_do(
   map: WardMap,
@@ -72,22 +66,22 @@ pub proof fn the_least_handover_will_do(
   claim narrows_the_gap(map.owners, after, census, map.owners[house], to)
 
   from = map.owners[house]
-  only_a_larger_ward_gives(map, census, house, to)
   wards.halls_are_joined(cut)
-  prove every ward: Ward { after[ward.hall] == ward }
+
+  // The other wards lose no land, so their old walks remain.
   prove every plot: Plot {
     if map.owners[plot] != from { is_joined_to_hall(after, plot) }
   } by {
     stays_joined(map.owners, after, plot)
   }
 
+  // The house is joined through the plot that it touches.
   prove every next: Plot {
     if map.owners[next] == to and neighbors(next).has(house) { is_joined_to_hall(after, house) }
   } by {
     joins_its_neighbor(after, next, house)
   }
 
-  prove is_joined_to_hall(after, house)
   prove every plot: Plot {
     if map.owners[plot] == from { is_joined_to_hall(after, plot) }
   } by {
@@ -102,7 +96,6 @@ pub proof fn the_least_handover_will_do(
   island.each_plot_is_listed_once()
   less_land_has_fewer_people(after, map.owners, census, from, plots)
   prove plots.has(house) and after[house] != from
-  prove population(after, census, from) < population(map.owners, census, from)
   prove every better: WardMap {
     if is_better_with(map.owners, better.owners, census, house, to) {
       population(better.owners, census, from) <= population(after, census, from)
@@ -138,9 +131,7 @@ proof fn cut_off_land_follows(
   if end == house { return }
   if is_joined_to_hall(cut, end) {
     stays_joined(cut, after, end)
-  } else if steps <= 0 {
-    wards.halls_are_joined(cut)
-  } else {
+  } else if steps > 0 {
     prove every previous: Plot {
       if neighbors(previous).has(end)
           and before[previous] == before[end]
@@ -150,7 +141,6 @@ proof fn cut_off_land_follows(
     } by {
       cut_off_land_follows(before, cut, after, house, to, previous, steps - 1)
       joins_its_neighbor(cut, previous, end)
-      joins_its_neighbor(after, previous, end)
     }
   }
 }
@@ -181,8 +171,6 @@ proof fn the_walk_remains(before: Owners, after: Owners, end: Plot, steps: Int) 
     and keeps_joined_land(before, after, before[end])
   claim is_walk_from_hall(after, end, steps) and after[end] == before[end]
   decreases steps
-
-  wards.a_walk_joins(before, end, wards.Walk { steps })
 
   if steps > 0 {
     prove every previous: Plot {

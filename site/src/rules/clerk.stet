@@ -69,6 +69,7 @@ pub fn tidy(before: WardMap, census: Census) -> Ruling {
 
   var map = before, amendments = List<Amendment>()
   loop {
+    // The minutes so far lead to the map as it stands.
     invariant are_true_minutes(amendments, before, map, census)
     decreases imbalance(map.owners, census)
 

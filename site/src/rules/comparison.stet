@@ -101,8 +101,6 @@ pub fn share_out(things: Int, votes: Tally) -> Tally {
   prove every wish: Wish {
     excess(shares, votes, wish)
       == (if rank(lost, wish) < spare { votes.total() } else { 0 }) - lost.get(wish)
-  } by {
-    cases wish
   }
 
   shares

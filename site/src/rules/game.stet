@@ -57,8 +57,7 @@ pub fn Game.new(number: TownNumber) -> Game {
   arrivals.Arrivals { founders, newcomers } = arrivals.deal(number)
   var founded = Town()
   for at, (plot, household) in founders {
-    invariant founded.vacancies() >= 86 - at
-    invariant every wish: Wish { founded.standing(wish) == 0 }
+    invariant founded.vacancies() >= island.plot_count - 5 - at
 
     _ = founded.place(plot, :house(household))
   }

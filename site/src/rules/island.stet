@@ -21,10 +21,6 @@ const neighbor_lists: List<List<Plot>> = plots.map(find_neighbors)
 pub proof fn each_plot_is_listed_once() {
   claim every plot: Plot { plots.has(plot) }
   claim plots.all_distinct(plot => plot)
-
-  prove plots.size == plot_count
-  prove every plot: Plot { plots[plot] == plot }
-  prove every plot: Plot { plots.has(plot) } by { prove plots[plot] == plot }
 }
 
 fn lay_out() -> List<Hex> {

@@ -30,8 +30,6 @@ pub fn proposals(map: WardMap, census: Census) -> List<Proposal> {
   populations = Ward.all.map(ward => population(map.owners, census, ward))
   var useful = List<Proposal>()
   for from_at, from in Ward.all {
-    invariant covers_pairs_before(useful, map, census, from_at, 0)
-
     for to_at, to in Ward.all {
       invariant covers_pairs_before(useful, map, census, from_at, to_at)
 
@@ -57,14 +55,6 @@ fn proposals_between(
   proved require sparse == population(map.owners, census, to)
   claim has_good(result, map, census) or every house: Plot {
     not (map.owners[house] == from and is_worth_moving(map, census, house, to))
-  }
-
-  prove every house: Plot {
-    if map.owners[house] == from and is_worth_moving(map, census, house, to) {
-      crowded - sparse >= 2 and house != from.hall
-    }
-  } by {
-    borders.only_a_larger_ward_gives(map, census, house, to)
   }
 
   gap = crowded - sparse
@@ -111,20 +101,11 @@ fn corridors(owners: Owners, census: Census, from: Ward, to: Ward) -> List<List<
     island.each_plot_is_listed_once()
   }
 
-  prove starts.size <= plot_count
-
   // No plot is reached more than once. The ward's own come first, so a house that touches it is
   // found with no corridor.
   for done in 0..plot_count {
-    invariant begins_with(reached, starts)
-    invariant done > starts.size or has_seen_alone(found, is_seen, census)
-    invariant every at in 0..min(done, starts.size) {
-      has_each_alone(found, neighbors(starts[at]), owners, census, from)
-    }
-
     (tip, corridor) = copy reached.get(done) else break
     for side, next in neighbors(tip) {
-      invariant begins_with(reached, starts)
       invariant done >= starts.size or has_seen_alone(found, is_seen, census)
       invariant done >= starts.size
         or has_each_alone(found, neighbors(tip)[..side], owners, census, from)
@@ -137,10 +118,6 @@ fn corridors(owners: Owners, census: Census, from: Ward, to: Ward) -> List<List<
       longer = corridor + [next]
       if census[next] > 0 { found.push(longer) } else { reached.push((next, longer)) }
     }
-  }
-
-  prove every at in 0..starts.size {
-    has_each_alone(found, neighbors(starts[at]), owners, census, from)
   }
 
   proof the_border_is_covered(found, starts, owners, census, from, to)

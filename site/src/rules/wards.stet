@@ -140,10 +140,6 @@ spec fn has_spread_from(owners: Owners, is_marked: [Bool; plot_count], plot: Plo
 
 pub proof fn halls_are_joined(owners: Owners) {
   claim every plot: Plot { plot != owners[plot].hall or is_joined_to_hall(owners, plot) }
-
-  prove every plot: Plot { plot != owners[plot].hall or is_joined_to_hall(owners, plot) } by {
-    a_walk_joins(owners, plot, Walk { steps: 0 })
-  }
 }
 
 pub proof fn joins_its_neighbor(owners: Owners, plot: Plot, next: Plot) {
@@ -163,7 +159,7 @@ pub proof fn joins_its_neighbor(owners: Owners, plot: Plot, next: Plot) {
   }
 }
 
-pub proof fn a_walk_joins(owners: Owners, plot: Plot, walk: Walk) {
+proof fn a_walk_joins(owners: Owners, plot: Plot, walk: Walk) {
   claim if walk.steps >= 0 and is_walk_from_hall(owners, plot, walk.steps) {
     is_joined_to_hall(owners, plot)
   }

@@ -28,11 +28,6 @@ spec fn is_easy(corridor: [Plot], map: WardMap, census: Census, from: Ward, to: 
     and is_worth_moving(map, census, corridor[0], to)
 }
 
-spec fn begins_with(reached: [(Plot, List<Plot>)], starts: [Plot]) -> Bool {
-  reached.size >= starts.size
-    and every at in 0..starts.size { reached[at].0 == starts[at] and reached[at].1.is_empty() }
-}
-
 // Whether one of these corridors is just this house.
 spec fn has_alone(ways: [List<Plot>], house: Plot) -> Bool {
   any way in ways { way.size == 1 and way[0] == house }
@@ -78,10 +73,7 @@ proof fn the_border_is_covered(
     }
   }
 
-  prove every start in starts { has_each_alone(ways, neighbors(start), owners, census, from) }
   prove every plot: Plot {
     if owners[plot] == to { has_each_alone(ways, neighbors(plot), owners, census, from) }
-  } by {
-    prove starts.has(plot)
   }
 }
