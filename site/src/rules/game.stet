@@ -148,7 +148,7 @@ pub fn Game.play(edit self, plot: Plot) {
     clerk.are_true_minutes(@amendments, (old @town).map, @town.map, @town.census())
   }
 
-  // Whoever lives here now is never worse shared out than the old map would have left them.
+  // A boundary moves only if that shares out today's residents more evenly.
   claim @town.map == (old @town).map
     or imbalance(@town.map.owners, @town.census())
       < imbalance((old @town).map.owners, @town.census())

@@ -1,6 +1,8 @@
 // The five wards, and the map that divides the island among them.
 import ./island { Plot, neighbors, plot_count }
 
+part lemmas/wards
+
 // Each ward votes at its own hall, on the coast.
 pub table Ward | title: Str  | hall: Plot {
   adder        | "Adder"     | 2
@@ -114,30 +116,6 @@ pub fn joined_to_halls(owners: Owners) -> [Bool; plot_count] {
   is_joined
 }
 
-// The halls are marked, no mark is wrong, and each has spread unless it's pending or in hand.
-spec fn is_right_so_far(
-  owners: Owners,
-  is_marked: [Bool; plot_count],
-  pending: [Plot],
-  in_hand: Plot?,
-) -> Bool {
-  (every plot in pending { is_marked[plot] }) and every plot: Plot {
-    if is_marked[plot] {
-      is_joined_to_hall(owners, plot)
-        and (in_hand == plot or pending.has(plot) or has_spread_from(owners, is_marked, plot))
-    } else {
-      plot != owners[plot].hall
-    }
-  }
-}
-
-// Whether each of a plot's neighbors in the same ward is marked.
-spec fn has_spread_from(owners: Owners, is_marked: [Bool; plot_count], plot: Plot) -> Bool {
-  every next in neighbors(plot) {
-    if owners[next] == owners[plot] { is_marked[next] }
-  }
-}
-
 pub proof fn halls_are_joined(owners: Owners) {
   claim every plot: Plot { plot != owners[plot].hall or is_joined_to_hall(owners, plot) }
 }
@@ -157,45 +135,4 @@ pub proof fn joins_its_neighbor(owners: Owners, plot: Plot, next: Plot) {
   } by {
     a_walk_joins(owners, next, Walk { steps: walk.steps + 1 })
   }
-}
-
-proof fn a_walk_joins(owners: Owners, plot: Plot, walk: Walk) {
-  claim if walk.steps >= 0 and is_walk_from_hall(owners, plot, walk.steps) {
-    is_joined_to_hall(owners, plot)
-  }
-}
-
-// Whether the halls are marked, and the marks have nowhere further to spread.
-spec fn has_spread_fully(owners: Owners, is_marked: [Bool; plot_count]) -> Bool {
-  every plot: Plot {
-    if is_marked[plot] {
-      has_spread_from(owners, is_marked, plot)
-    } else {
-      plot != owners[plot].hall
-    }
-  }
-}
-
-proof fn marks_reach_everywhere(owners: Owners, is_marked: [Bool; plot_count]) {
-  require has_spread_fully(owners, is_marked)
-  claim every plot: Plot { is_marked[plot] or not is_joined_to_hall(owners, plot) }
-
-  prove every walk: Walk {
-    every plot: Plot {
-      is_marked[plot] or not is_walk_from_hall(owners, plot, walk.steps)
-    }
-  } by {
-    marks_follow_walks(owners, is_marked, walk.steps)
-  }
-}
-
-proof fn marks_follow_walks(owners: Owners, is_marked: [Bool; plot_count], steps: Int) {
-  require has_spread_fully(owners, is_marked)
-  claim every plot: Plot {
-    is_marked[plot] or not is_walk_from_hall(owners, plot, steps)
-  }
-
-  decreases max(steps, 0)
-
-  if steps > 0 { marks_follow_walks(owners, is_marked, steps - 1) }
 }
