@@ -26,30 +26,49 @@ The game is saved in the browser, and any move can be undone. Starting a town re
 
 ## The rules that it keeps
 
-These are proved. The files are in site/src/rules.
+These are proved, for calls that don't panic. The files are in site/src/rules.
 
-| Rule | How it's kept |
+| Rule | What's proved |
 |-|-|
 | Every house is in exactly one ward. | The map has one ward for each plot, so nothing else can be written (wards.stet). |
-| Every ward stays connected. | Each ward keeps its hall, and each of its plots can be walked to from there without leaving the ward. This is checked on every redrawing, and a map that fails isn't adopted. The check is proved never to pass a broken ward (wards.stet). |
+| Every ward stays connected. | Each ward keeps its hall, and each of its plots can be walked to from there without leaving the ward. This is checked on every redrawing, and a map that fails isn't adopted. The check is proved to pass every whole map, and no broken one (wards.stet). |
 | The clerk moves a boundary only to improve the balance. | He checks that each change narrows the gap between its two wards. It's proved that this lowers the sum of the squares of all five populations, never makes the largest ward larger or the smallest smaller, and comes to an end (clerk.stet). |
-| The clerk doesn't look at preferences. | The new boundaries depend only on the old ones, and on how many people live on each plot, lodgers included (town.stet). |
-| Votes add up to the number of residents. | They do in each ward and in the whole town, and no wish gains or loses a vote by where the boundaries run (election.stet). |
-| Every ten turns, the wards choose the next buildings. | There's one election for each ten turns. No wish has more votes than a ward's winner, and the five winners are put in line to be built (game.stet, wishes.stet). |
-| The two towns can be fairly compared. | They have the same number of buildings, and sharing out is never off by a whole building (comparison.stet). |
+| He never misses a house on a border. | After each move, no house could go to a ward that it touches, alone or with any more of its ward's land, so as to narrow the gap between the two and keep both whole (borders.stet). No limit on the gap is proved: see below. |
+| He doesn't look at preferences. | The new boundaries depend only on the old ones, and on how many people live on each plot, lodgers included (town.stet, game.stet). |
+| His minutes are true. | Each has exactly the two wards, the land, the people and the two populations of one change. Taken in order, they lead from the map before the move to the map after it (clerk.stet, game.stet). |
+| A pleased household has one lodger. | A house holds its family, and one more just when its wish is next door. Nobody lives anywhere else (town.stet). |
+| Votes add up to the number of residents. | A ward's votes for a wish are the people who live in it and have that wish. So they add up in each ward and in the whole town, wherever the boundaries run (election.stet). |
+| Every ten turns, the wards choose the next buildings. | There's one election for each ten turns, on the map that the clerk has just drawn. No wish has more votes than a ward's winner, a tie goes to the cheaper building, and the five winners are the next five tiles (election.stet, game.stet). |
+| A move places one tile. | It's allowed just when there's a tile in hand and the plot is vacant, and for a building, in its own ward unless that's full. It fills no other plot, and uses up one turn or that building's own order. A refused move changes nothing (game.stet). |
+| A game can always be finished. | There's always somewhere to put the tile in hand. It ends only after forty turns, with as many of each building standing as were won (game.stet). |
+| The two towns can be fairly compared. | The town got is the elections' winners, or before the first, those of a vote today. The town wanted shares out as many buildings by the wishes of today's residents. No share is off by a whole building, and moving one between wishes would come no closer (comparison.stet). |
 
 These are only tested:
 
-- Which plots are neighbors, who gets a lodger, and that a household votes for its own wish. The proofs above take these as given, and are about calls that don't panic.
-- That the clerk finds improvements, and keeps the wards close. He only passes land between two wards that touch, so he can miss a better map. In the five random games that the tests play, the wards are within five people of each other at every election. A player who hems a ward in can make the gap wider.
-- Where a tile may go, the arrivals, the goals, the running total of buildings, and saving.
+- Which plots are neighbors, which the proofs take as given.
+- That nothing panics. The tests start all 9,999 towns, and play some hundreds of whole games.
+- The houses that the clerk reaches across empty land, which improvement he picks, and how close the wards end up.
+- Who arrives, the line of tiles to come, the goals, and saving.
+- That each commission's three rosettes can be won in one game. That's shown for town 1 alone.
 - Everything that the page shows. Page tests read back the poll, the newspaper, the two towns and the final report, and count the houses on the map at each election of a whole game.
+
+### How close to equal?
+
+The clerk only passes land between two wards that touch. For each house that the smaller could reach across the larger's empty land, he tries one shortest way, and whatever that cuts off goes with it. So he never misses a house that would be worth fetching by every one of its shortest ways. That's proved for a house on the border. For the rest, survey.tests checks it with a search of its own, after every move of scattered, huddled and packed games.
+
+That usually keeps the wards within five people, which is one full house. It does at all 20 elections of five scattered games in the tests, and at 353 of the 364 in 91 packed ones. He falls short in two ways, and survey.tests has examples of both:
+
+- **A ward can be walled off** by its neighbors' long tails, so that any way out would cut off too many people. Then no handover between two wards could help, which a search of all of them confirms for those 11 elections. Town 4403 can vote with wards of 2, 9, 7, 9 and 8, and the widest gap that's been seen is 4 against 18.
+- **A house may need a detour,** or another of its shortest ways. In a trial of 4,000 games, he had left such a house at about one election in 170, and seldom with a wide gap.
+
+**Open question:** should he rescue a ward that's walled off? He'd have to redraw three wards at once, or make a change that doesn't itself improve the balance. Either would change saved games, as detours would, so for now he does none of these.
 
 ## The code
 
 | In site/src | |
 |-|-|
 | rules/ | The game, with no vars or views. survey.stet proposes boundaries, and clerk.stet decides. |
+| rules/lemmas/ | Parts of the proofs, which never run. |
 | drawing/ | The geometry of the island, and of the wards' moving outlines. |
 | session.stet, aim.stet, dialogs.stet, keyboard.stet | The page's state, and the ways to change it. |
 | words.stet, remarks.stet, news.stet | What the page, the clerk and the newspaper say. |

@@ -155,6 +155,7 @@ test "however houses are placed, the clerk fetches any that all the shortest way
   for town in towns_of_a_game(number, favorite, habit) { expect plain_improvements(town) == [] }
 }
 
+// This measures these 91 games, and isn't a rule: now and then a wide gap only needs a detour.
 test "in packed towns, the wards vote within five people of each other unless no handover can help" {
   set_time_limit(120s)
   var uneven = 0
