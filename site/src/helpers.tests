@@ -18,15 +18,15 @@ pub const fountain_plot: List<Int> = [
   76, 27, 69, 9, 1, 36, 68, 7, 39, 17, 3, 46, 60, 70,
 ]
 
-// Opens town 1, with these moves already made.
+// What the page saves for town 1, once these moves have been made.
+pub fn saved_game(moves: [Int], commission: Str = "fountains") -> Text {
+  listed = moves.map(plot => "{plot}").join(",")
+  `{"number":1,"commission":"` + commission + `","moves":[` + listed + "]}"
+}
+
 pub fn open_saved_game(moves: [Int], commission: Str = "fountains") -> BrowserTab {
   tab = open_blank_tab()
-  listed = moves.map(plot => "{plot}").join(",")
-  tab.store(
-    :local,
-    "game",
-    `{"number":1,"commission":"` + commission + `","moves":[` + listed + "]}",
-  )
+  tab.store(:local, "game", saved_game(moves, commission: commission))
   tab.visit("/")
   tab
 }

@@ -1,5 +1,5 @@
 import test_tabs { css, open_tab }
-import ./helpers { first_term, label_of, open_saved_game, play }
+import ./helpers { first_term, label_of, open_saved_game, play, saved_game }
 
 with test_tabs
 
@@ -20,6 +20,17 @@ test "two tabs take turns in the same game" {
   play(other, [45, 44])
   expect label_of(one, 45).starts_with("The Fairweathers")
   expect label_of(one, 44).starts_with("The Cobbolds")
+}
+
+test "a tab that slept through another's moves catches up, and doesn't save over them" {
+  tab = open_tab("/")
+  tab.store(:local, "game", saved_game(first_term[..5]), is_heard: false)
+  play(tab, [45])
+  expect tab.stored(:local, "game") == saved_game(first_term[..5])
+  expect tab.is_visible("Election 1 of 4 in 5 turns")
+  expect tab.is_visible("The game has moved on in another tab. Here’s how it stands.")
+  play(tab, [45])
+  expect tab.stored(:local, "game") == saved_game(first_term[..5] + [45])
 }
 
 test "a saved game that breaks the rules gives way to a new one" {
