@@ -33,6 +33,30 @@ test "a tab that slept through another's moves catches up, and doesn't save over
   expect tab.stored(:local, "game") == saved_game(first_term[..5] + [45])
 }
 
+type Deed = build | undo | found_a_town
+type Progress = Int where 1 <= it <= 9
+
+test "whatever a player does, it changes only a game that they could see" (
+  deed: Deed,
+  seen: Progress,
+  newest: Progress,
+) {
+  tab = open_saved_game(first_term[..seen])
+  tab.store(:local, "game", saved_game(first_term[..newest]), is_heard: false)
+  match deed {
+    :build => play(tab, [45])
+    :undo => tab.click("Undo")
+    :found_a_town => {
+      tab.click("New town")
+      tab.click("Start")
+    }
+  }
+
+  is_changed = tab.stored(:local, "game") != saved_game(first_term[..newest])
+  expect is_changed == (seen == newest)
+  expect is_changed or tab.count(css(".turn.past")) == newest
+}
+
 test "a saved game that breaks the rules gives way to a new one" {
   tab = open_saved_game([45, 45])
   expect tab.is_visible("Election 1 of 4 in 10 turns")
