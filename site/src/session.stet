@@ -32,7 +32,7 @@ pub fn place(plot: Plot) {
   }
 
   elections_held = @current.elections.size
-  @saved.set(Ledger { ..@record, moves: @record.moves + [plot] })
+  if not save(Ledger { ..@record, moves: @record.moves + [plot] }) { return }
   if @current.elections.size > elections_held { dialogs.announce(:gazette(elections_held)) }
   if @current.is_over() { dialogs.announce(:report) }
 }
@@ -40,10 +40,27 @@ pub fn place(plot: Plot) {
 pub fn undo() {
   if @record.moves.is_empty() { return }
   dialogs.close()
-  @saved.set(Ledger { ..@record, moves: @record.moves[..@record.moves.size - 1] })
+  save(Ledger { ..@record, moves: @record.moves[..@record.moves.size - 1] })
 }
 
 pub fn start(number: TownNumber, commission: Commission) {
   dialogs.close()
-  @saved.set(Ledger { number, commission })
+  save(Ledger { number, commission })
+}
+
+// A tab that was asleep may be showing an old game. Then it only catches up, and this returns
+// false.
+fn save(next: Ledger) -> ignorable Bool {
+  shown = copy @record
+  is_saved = @saved.change(newest => {
+    if newest != shown { return false }
+    newest = copy next
+    true
+  })
+
+  if not is_saved {
+    toasts.show("The game has moved on in another tab. Here’s how it stands.")
+  }
+
+  is_saved
 }

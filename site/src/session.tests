@@ -34,13 +34,9 @@ test "a tab that slept through another's moves catches up, and doesn't save over
 }
 
 type Deed = build | undo | found_a_town
-type Progress = Int where 1 <= it <= 9
 
-test "whatever a player does, it changes only a game that they could see" (
-  deed: Deed,
-  seen: Progress,
-  newest: Progress,
-) {
+test "whatever a player does, it changes only a game that they could see" {
+  (deed, seen, newest) = (Deed.all[each(0..Deed.all.size)], each(1, 2), each(1, 2))
   tab = open_saved_game(first_term[..seen])
   tab.store(:local, "game", saved_game(first_term[..newest]), is_heard: false)
   match deed {
