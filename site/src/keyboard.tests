@@ -1,5 +1,5 @@
 import test_tabs { css, open_tab }
-import ./helpers { label_of }
+import ./helpers { first_term, label_of, open_saved_game }
 
 expect step(45, "ArrowUp") == 35 and step(35, "ArrowUp") == 25 and step(35, "ArrowDown") == 45
 expect step(50, "ArrowUp") == 39 and step(50, "ArrowRight") == 50 and step(45, "a") is none
@@ -25,4 +25,12 @@ test "the help and a new town each have a key" with test_tabs {
   tab.press("escape")
   tab.press("n")
   expect tab.texts(css("dialog h2")) == ["Found a new town"]
+}
+
+test "holding down the keys for Undo takes back one move, and not the whole game" with test_tabs {
+  tab = open_saved_game(first_term[..5])
+  tab.key_down("ctrl")
+  tab.key_down("z")
+  for _ in 0..5 { tab.key_repeat("z") }
+  expect tab.count(css(".turn.past")) == 4
 }

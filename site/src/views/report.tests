@@ -91,3 +91,12 @@ test "a finished town takes no more tiles, and can be played again from its repo
   tab.click("Play it again")
   expect tab.count(css("dialog")) == 0 and tab.is_visible("The Fairweathers")
 }
+
+test "a finished town that's played again by mistake can be brought back" {
+  tab = finish_game(fountain_town, "fountains")
+  tab.click("Play it again")
+  expect tab.is_visible("Your game in Much Wriggling has been replaced.")
+  tab.click("Bring it back")
+  tab.reload()
+  expect tab.is_visible("The town is finished") and buildings_in(tab, ".lots").sum() == 20
+}
