@@ -1,5 +1,6 @@
 import test_tabs { css, open_tab }
-import ./helpers { first_term, label_of, open_saved_game, play, saved_game }
+import ./helpers { first_term, fountain_plot, label_of, open_saved_game, play, saved_game }
+import ./keyboard
 
 with test_tabs
 
@@ -51,6 +52,36 @@ test "whatever a player does, it changes only a game that they could see" {
   is_changed = tab.stored(:local, "game") != saved_game(first_term[..newest])
   expect is_changed == (seen == newest)
   expect is_changed or tab.count(css(".turn.past")) == newest
+}
+
+// Takes up any offer to bring a game back, and counts the moves that are then saved.
+fn moves_kept(tab: test_tabs.BrowserTab) -> Int? {
+  if tab.is_visible("Bring it back") { tab.click("Bring it back") }
+  (try ledger.parse(try tab.stored(:local, "game"))).moves.size
+}
+
+test "no button in a dialog loses a move for good" {
+  set_time_limit(120s)
+  opener = each("New town", "How to play", "Results of election 1", "Read the final report")
+  tab = open_saved_game(fountain_plot + [0])
+  tab.click(opener)
+  for label in tab.texts(css("dialog button")).filter(text => not text.is_empty()) {
+    tab.reload()
+    tab.click(opener)
+    tab.click(css("dialog button", text: label))
+    expect (label, moves_kept(tab)) == (label, 60)
+  }
+}
+
+test "no shortcut loses more than one move, even if it's held down and Enter follows" {
+  keys = keyboard.commands[each(0..keyboard.commands.size)].keys.replace("mod", "ctrl")
+  chord = keys.split('+').list()
+  tab = open_saved_game(first_term[..5])
+  for key in chord { tab.key_down(key) }
+  for _ in 0..5 { tab.key_repeat(chord[chord.size - 1]) }
+  for key in chord { tab.key_up(key) }
+  tab.press("enter")
+  expect moves_kept(tab) == if keys == "ctrl+z" { 4 } else { 5 }
 }
 
 test "a saved game that breaks the rules gives way to a new one" {
