@@ -16,6 +16,9 @@ var listener = shortcuts.Listener()
 
 pub fn press(event: KeyEvent) {
   shortcut = @listener.press(event, commands) else return
+
+  // There's no redo, so a key that's held down mustn't undo the whole game.
+  if event.repeat { return }
   match shortcut {
     :undo => session.undo()
     :new_town => dialogs.show(:new_town)

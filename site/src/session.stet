@@ -2,7 +2,7 @@
 import storage
 import widgets/toasts
 import ./dialogs
-import ./rules/arrivals { TownNumber }
+import ./rules/arrivals { TownNumber, town_name }
 import ./rules/commissions { Commission, Goal }
 import ./rules/comparison
 import ./rules/island { Plot }
@@ -44,8 +44,18 @@ pub fn undo() {
 }
 
 pub fn start(number: TownNumber, commission: Commission) {
+  switch_to(Ledger { number, commission })
+}
+
+// A slip of the hand can get here, so the game that's replaced is offered back.
+action switch_to(next: Ledger) {
+  overlap if running
+
   dialogs.close()
-  save(Ledger { number, commission })
+  replaced = copy @record
+  if not save(next) or replaced.moves.is_empty() { return }
+  notice = "Your game in {town_name(replaced.number)} has been replaced."
+  if await toasts.show_with_button(notice, "Bring it back", duration: 20s) { switch_to(replaced) }
 }
 
 // A tab that was asleep may be showing an old game. Then it only catches up, and this returns

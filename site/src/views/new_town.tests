@@ -32,3 +32,17 @@ test "a bad number or a change of mind leaves the game as it was" {
   tab.click("Cancel")
   expect tab.is_visible("Election 1 of 4 in 9 turns") and tab.is_visible("The Fountain Plot")
 }
+
+test "bringing back the old town offers the new one back too, if it's been played" {
+  tab = open_tab("/")
+  play(tab, [45, 44])
+  tab.click("New town")
+  tab.type("Town number", "77")
+  tab.click("Start")
+  play(tab, [45])
+  tab.click("Bring it back")
+  expect tab.texts(css(".calendar p")) == ["Much Wriggling", "Election 1 of 4 in 8 turns"]
+  tab.press("f8")
+  tab.press("enter")
+  expect tab.texts(css(".calendar p")) == ["Nether Dither", "Election 1 of 4 in 9 turns"]
+}
