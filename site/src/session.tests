@@ -84,9 +84,11 @@ test "no shortcut loses more than one move, even if it's held down and Enter fol
   expect moves_kept(tab) == if keys == "ctrl+z" { 4 } else { 5 }
 }
 
-test "a saved game that breaks the rules gives way to a new one" {
+const unreadable = "Your saved game couldn’t be read, so this is a new one."
+
+test "a saved game that breaks the rules gives way to a new one, and the player is told" {
   tab = open_saved_game([45, 45])
-  expect tab.is_visible("Election 1 of 4 in 10 turns")
+  expect tab.is_visible("Election 1 of 4 in 10 turns") and tab.is_visible(unreadable)
 }
 
 test "the game goes on when the browser has no room to save it" {
