@@ -91,6 +91,22 @@ test "a saved game that breaks the rules gives way to a new one, and the player 
   expect tab.is_visible("Election 1 of 4 in 10 turns") and tab.is_visible(unreadable)
 }
 
+test "whatever is saved, the player is either shown that game or told that it's unreadable" {
+  good = saved_game([45])
+  text = each(
+    good,
+    good.first_bytes(30),
+    good.replace(":1,", ":0,"),
+    good.replace("fountains", "zoos"),
+    saved_game([2]),
+  )
+  tab = open_tab("/")
+  expect not tab.is_visible(unreadable)
+  tab.store(:local, "game", text)
+  if each(true, false) { tab.reload() }
+  expect tab.is_visible("Election 1 of 4 in 9 turns") != tab.is_visible(unreadable)
+}
+
 test "the game goes on when the browser has no room to save it" {
   tab = open_tab("/")
   tab.set_storage_full(true)
