@@ -20,6 +20,16 @@ pub live record = @saved.value
 pub live current = @record.replay() else panic("a move was saved that isn't allowed")
 pub live outcome = comparison.compare(@current)
 
+task report_unreadable_game {
+  run while @saved.is_unreadable
+
+  toasts.show(
+    "Your saved game couldn’t be read, so this is a new one.",
+    kind: :warning,
+    duration: 0s,
+  )
+}
+
 // A forecast doesn't count toward a goal.
 pub fn has_met(goal: Goal) -> Bool {
   not @outcome.is_forecast and goal.is_met(@outcome, @current.town.pleased_households())
