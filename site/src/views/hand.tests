@@ -1,4 +1,4 @@
-import test_tabs { css, open_tab }
+import test_tabs { css, open_tab, role, wait }
 import ../helpers { first_term, label_of, play, read_the_news }
 
 with test_tabs
@@ -30,4 +30,14 @@ test "the winners' buildings come next, and each has to go in its own ward" {
   expect label_of(tab, 32).starts_with("A park")
   expect label_of(tab, 31).starts_with("The Larkins, 3 people for parks and a lodger")
   expect tab.texts(css("#lot-31 .house")) == ["4"] and tab.count(css(".lots .heart")) == 2
+}
+
+test "the keyboard can ask who's next in line, as a pointer can, with one stop of the Tab key" {
+  tab = open_tab("/")
+  tab.press_in("How to play", "tab")
+  for key in ["left", "right", "right", "left"] { tab.press(key) }
+  wait(2s)
+  expect tab.texts(role(:tooltip)) == ["The Pintos, 4 people for markets"]
+  tab.press("tab")
+  expect tab.is_focused(css("#plot-45"))
 }
