@@ -51,6 +51,10 @@ view BuildingCard(wish: Wish) {
 
 view Queue() {
   live tiles = session.current.tiles_to_come()
+  live last = @tiles.size - 1
+
+  // The Tab key stops at one tile, and the arrow keys go along the line.
+  var tab_stop = 0
 
   <div class="queue">
     <h3 class="note">
@@ -64,7 +68,14 @@ view Queue() {
     </h3>
     <ol>
       for at, tile in @tiles key at {
-        <li data-tip={words.tile(tile)}>
+        <li
+          id="in-line-{at}"
+          data-tip={words.tile(tile)}
+          tabindex={if at == min(@tab_stop, @last) { 0 } else { -1 }}
+          on.focus={@tab_stop = at}
+          on.keydown.left={Window.focus("in-line-{max(at - 1, 0)}")}
+          on.keydown.right={Window.focus("in-line-{min(at + 1, @last)}")}
+        >
           <TileIcon tile={tile}/><span class="sr-only">{words.tile(tile)}</span>
         </li>
       }
