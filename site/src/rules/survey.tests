@@ -23,6 +23,11 @@ fn ward_sizes(town: Headcount) -> List<Int> {
   Ward.all.map(ward => heads_on(town, plots.filter(plot => town.owners[plot] == ward)))
 }
 
+fn widest_gap(town: Headcount) -> Int {
+  sizes = ward_sizes(town).sorted()
+  sizes[4] - sizes[0]
+}
+
 // The people who could still walk to their hall, if this way were given up.
 fn heads_kept(town: Headcount, way: Way) -> Int {
   var kept: List<Plot> = [way.from.hall], done = 0
@@ -187,4 +192,10 @@ test "the clerk tries one shortest way to each house, so he misses one that need
   town = town_after(71, [45, 68])
   sizes = ward_sizes(town)
   expect sizes == [2, 4, 4, 2, 2] and could_any_handover_help(town)
+}
+
+test "a ward that's walled off, or needs a detour, still gets its share" {
+  walled_off = town_after(4403, [80, 72, 87, 79, 73, 81, 71, 78, 88, 63])
+  roundabout = town_after(117, [47, 16, 38, 15, 39, 50, 49, 37, 3, 48])
+  expect widest_gap(roundabout) <= 5 and widest_gap(walled_off) <= 5
 }
