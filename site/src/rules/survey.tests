@@ -136,6 +136,26 @@ fn towns_of_a_game(number: TownNumber, favorite: Plot, habit: Habit) -> List<Hea
   towns
 }
 
+// The same for a player who tries every plot, and takes the one that leaves the wards least equal.
+fn towns_of_a_spiteful_game(number: TownNumber) -> List<Headcount> {
+  var played = Game(number), towns = List<Headcount>()
+  while not played.is_over() {
+    trials = plots.filter(plot => played.objection_to(plot) is none).map(plot => {
+      var trial = copy played
+      trial.play(plot)
+      trial
+    })
+
+    played = trials.max_by(trial => ward_sizes(headcount_of(trial)).sum(size => size * size))
+      else panic("there's nowhere to play")
+    towns.push(headcount_of(played))
+  }
+
+  towns
+}
+
+const election_days = [9, 24, 39, 54]
+
 fn town_after(number: TownNumber, moves: [Plot]) -> Headcount {
   var played = Game(number)
   for plot in moves { played.play(plot) }
@@ -166,7 +186,7 @@ test "in packed towns, the wards vote within five people of each other unless no
   var uneven = 0
   for favorite in plots {
     towns = towns_of_a_game(favorite + 1, favorite, :packed)
-    for election_day in [9, 24, 39, 54] {
+    for election_day in election_days {
       sizes = ward_sizes(towns[election_day]).sorted()
       if sizes[4] - sizes[0] <= 5 { continue }
       expect not could_any_handover_help(towns[election_day])
@@ -198,4 +218,20 @@ test "a ward that's walled off, or needs a detour, still gets its share" {
   walled_off = town_after(4403, [80, 72, 87, 79, 73, 81, 71, 78, 88, 63])
   roundabout = town_after(117, [47, 16, 38, 15, 39, 50, 49, 37, 3, 48])
   expect widest_gap(roundabout) <= 5 and widest_gap(walled_off) <= 5
+}
+
+// No limit holds for every game, so these two play the same ones each time.
+test "whatever a player's habit, the wards vote within five people of each other" {
+  set_time_limit(120s)
+  habit = Habit.all[each(0..Habit.all.size)]
+  for favorite in plots {
+    towns = towns_of_a_game(favorite + 1, favorite, habit)
+    for day in election_days { expect widest_gap(towns[day]) <= 5 }
+  }
+}
+
+test "a player who tries to unbalance the wards can't get them to vote over five apart" {
+  set_time_limit(120s)
+  towns = towns_of_a_spiteful_game(TownNumber(each(1..9)))
+  for day in election_days { expect widest_gap(towns[day]) <= 5 }
 }
