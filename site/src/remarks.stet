@@ -1,6 +1,6 @@
 // What the clerk says about his work. He never mentions a wish, since he doesn't know of any.
-import ./rules/balance { population }
-import ./rules/clerk { Amendment }
+import ./rules/balance { populations }
+import ./rules/clerk { Amendment, Handover, Redrawing }
 import ./rules/game { Game }
 import ./rules/wards { Ward }
 import ./words
@@ -31,7 +31,11 @@ pub fn remark(played: Game) -> Text {
     return "I count heads and keep the wards equal. What the heads want is no business of mine."
   }
 
-  if played.amendments.any(amendment => amendment.land.size >= 5) {
+  if played.amendments.any(amendment => amendment is :redrawing(_)) {
+    return "That called for a clean sheet of paper."
+  }
+
+  if played.amendments.any(amendment => amendment is :handover(given) and given.land.size >= 5) {
     return "The shape is irrelevant. The sums are lovely."
   }
 
@@ -42,14 +46,21 @@ pub fn remark(played: Game) -> Text {
 }
 
 pub fn minute(amendment: Amendment) -> Text {
-  Amendment { from, to, people, crowded, sparse, .. } = amendment
-  "{from.title} ({crowded}) gives {words.people(people)} to {to.title} ({sparse})."
+  match amendment {
+    :handover(Handover { from, to, people, crowded, sparse, .. }) =>
+      "{from.title} ({crowded}) gives {words.people(people)} to {to.title} ({sparse})."
+    :redrawing(Redrawing { before, after, .. }) => {
+      changes = Ward.all
+        .filter(ward => before[Int(ward)] != after[Int(ward)])
+        .map(ward => "{ward.title} from {before[Int(ward)]} to {after[Int(ward)]}")
+      "Redrawn together: {changes.join(", ")}."
+    }
+  }
 }
 
 fn are_wards_equal(played: Game) -> Bool {
-  census = played.town.census()
-  populations = Ward.all.map(ward => population(played.town.map.owners, census, ward))
-  populations.min() == populations.max()
+  sizes = populations(played.town.map.owners, played.town.census())
+  sizes.min() == sizes.max()
 }
 
 // Goes through the lines as the town fills up, so that he seldom repeats himself.

@@ -9,6 +9,11 @@ pub fn population(owners: Owners, census: Census, ward: Ward) -> Int {
   plots.sum(plot => if owners[plot] == ward { Int(census[plot]) } else { 0 })
 }
 
+// These are in the order of `Ward.all`.
+pub fn populations(owners: Owners, census: Census) -> List<Int> {
+  Ward.all.map(ward => population(owners, census, ward))
+}
+
 // The sum of the squares of the wards' populations. For a given number of residents, it's smaller
 // the closer the wards are to equal.
 pub spec fn imbalance(owners: Owners, census: Census) -> Int {
@@ -27,6 +32,24 @@ pub spec fn is_no_more_extreme(before: Owners, after: Owners, census: Census) ->
       if is_within(before, census, low, high) { is_within(after, census, low, high) }
     }
   }
+}
+
+// How much lower the imbalance is on the second map. It's none unless it is lower, with the largest
+// ward no larger and the smallest no smaller.
+pub fn improvement(before: Owners, after: Owners, census: Census) -> Int? {
+  claim if result is some(gain) {
+    gain > 0
+      and gain == imbalance(before, census) - imbalance(after, census)
+      and is_no_more_extreme(before, after, census)
+  }
+
+  (was, now) = (populations(before, census), populations(after, census))
+  if now.any(size => was.all(other => size < other) or was.all(other => size > other)) {
+    return none
+  }
+
+  gain = was.sum(size => size * size) - now.sum(size => size * size)
+  if gain > 0 { gain } else { none }
 }
 
 // Whether the only difference is that some plots have gone from one ward to the other.

@@ -143,7 +143,10 @@ pub fn Game.play(edit self, plot: Plot) {
   }
 
   // The map is the clerk's, drawn from the old one and a count of heads, and so are the minutes.
-  claim if succeeds { @town.map == clerk.tidy((old @town).map, @town.census()).map }
+  claim if succeeds {
+    @town.map == clerk.tidy((old @town).map, @town.census(), powers: :handovers_only).map
+  }
+
   claim if succeeds {
     clerk.are_true_minutes(@amendments, (old @town).map, @town.map, @town.census())
   }

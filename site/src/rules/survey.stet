@@ -82,6 +82,23 @@ fn proposals_between(
   useful
 }
 
+// Each map that comes of one ward reaching for a house in another, whether or not that helps.
+pub fn upsets(map: WardMap, census: Census) -> List<WardMap> {
+  var found = List<WardMap>()
+  for from in Ward.all {
+    for to in Ward.all {
+      if to == from { continue }
+      for corridor in corridors(map.owners, census, from, to) {
+        land = with_land_cut_off(map.owners, corridor, from, to)
+        upset = WardMap.checked(hand_over(map.owners, land, from, to))
+        found.push(upset else panic("a corridor has left a ward in pieces"))
+      }
+    }
+  }
+
+  found
+}
+
 // A shortest way from `to` to each house in `from` that it can reach without crossing another house
 // or the hall. Each ends with its house.
 fn corridors(owners: Owners, census: Census, from: Ward, to: Ward) -> List<List<Plot>> {

@@ -49,7 +49,7 @@ pub fn Town.place(edit self, plot: Plot, tile: Tile) -> List<Amendment> {
   claim balance.is_no_more_extreme((old @map).owners, @map.owners, @census())
 
   // They depend on nothing but the old boundaries, and how many people live on each plot.
-  claim @map == clerk.tidy(old @map, @census()).map
+  claim @map == clerk.tidy(old @map, @census(), powers: :handovers_only).map
 
   // No house on a border is left where moving it would help.
   claim borders.are_settled(@map, @census())
@@ -58,7 +58,7 @@ pub fn Town.place(edit self, plot: Plot, tile: Tile) -> List<Amendment> {
   claim clerk.are_true_minutes(result, old @map, @map, @census())
 
   @lots[plot] = :built(tile)
-  ruling = clerk.tidy(@map, @census())
+  ruling = clerk.tidy(@map, @census(), powers: :handovers_only)
   @map = ruling.map
   ruling.amendments
 }
