@@ -12,16 +12,16 @@ pub const first_term: List<Int> = [48, 59, 79, 39, 58, 80, 38, 22, 31, 71]
 
 // All but the last move of a game in town 1, in which the fountains' minority wins.
 pub const fountain_plot: List<Int> = [
-  53, 62, 31, 57, 63, 73, 51, 32, 33, 74, 15, 48, 75, 54, 52,
-  16, 37, 38, 66, 43, 58, 49, 24, 41, 65, 25, 44, 82, 81, 40,
-  23, 13, 88, 14, 89, 28, 21, 61, 59, 83, 10, 26, 77, 79, 6,
-  76, 27, 69, 9, 1, 36, 68, 7, 39, 17, 3, 46, 60, 70,
+  54, 44, 35, 81, 55, 46, 37, 57, 48, 45, 27, 38, 89, 64, 43,
+  32, 88, 50, 73, 65, 82, 75, 53, 80, 36, 16, 39, 58, 63, 6,
+  13, 59, 41, 71, 49, 19, 90, 15, 18, 52, 23, 11, 76, 70, 14,
+  68, 83, 34, 33, 51, 5, 25, 0, 12, 7, 17, 28, 77, 86,
 ]
 
 // What the page saves for town 1, once these moves have been made.
 pub fn saved_game(moves: [Int], commission: Str = "fountains") -> Text {
   listed = moves.map(plot => "{plot}").join(",")
-  `{"number":1,"commission":"` + commission + `","moves":[` + listed + "]}"
+  `{"number":1,"commission":"` + commission + `","moves":[` + listed + `],"powers":"full"}`
 }
 
 pub fn open_saved_game(moves: [Int], commission: Str = "fountains") -> BrowserTab {

@@ -53,7 +53,7 @@ pub fn minute(amendment: Amendment) -> Text {
       changes = Ward.all
         .filter(ward => before[Int(ward)] != after[Int(ward)])
         .map(ward => "{ward.title} from {before[Int(ward)]} to {after[Int(ward)]}")
-      "Redrawn together: {changes.join(", ")}."
+      "Redrawn: {changes.join(", ")}."
     }
   }
 }

@@ -11,7 +11,7 @@ import ./words
 
 live saved = storage.slot(
   "game",
-  Ledger { number: 1, commission: :fountains },
+  Ledger(1, :fountains),
   from_text: ledger.parse,
   on.outside_change: dialogs.close(),
 )
@@ -53,9 +53,7 @@ pub fn undo() {
   save(Ledger { ..@record, moves: @record.moves[..@record.moves.size - 1] })
 }
 
-pub fn start(number: TownNumber, commission: Commission) {
-  switch_to(Ledger { number, commission })
-}
+pub fn start(number: TownNumber, commission: Commission) { switch_to(Ledger(number, commission)) }
 
 // A slip of the hand can get here, so the game that's replaced is offered back.
 action switch_to(next: Ledger) {

@@ -8,6 +8,7 @@ test "a game is still there after a reload, and can be undone to its start" {
   tab = open_tab("/")
   start = tab.texts(css("main"))
   play(tab, first_term[..3])
+  expect tab.stored(:local, "game") == saved_game(first_term[..3])
   played = tab.texts(css("main"))
   tab.reload()
   expect tab.texts(css("main")) == played and played != start
@@ -63,7 +64,7 @@ fn moves_kept(tab: test_tabs.BrowserTab) -> Int? {
 test "no button in a dialog loses a move for good" {
   set_time_limit(120s)
   opener = each("New town", "How to play", "Results of election 1", "Read the final report")
-  tab = open_saved_game(fountain_plot + [0])
+  tab = open_saved_game(fountain_plot + [40])
   tab.click(opener)
   for label in tab.texts(css("dialog button")).filter(text => not text.is_empty()) {
     tab.reload()

@@ -2,16 +2,28 @@
 // saved text can bring in a map that the clerk didn't draw.
 import json { Json }
 import ./arrivals { TownNumber }
+import ./clerk { Powers }
 import ./commissions { Commission }
 import ./game { Game }
 import ./island { Plot }
 
-pub data Ledger { number: TownNumber, commission: Commission, moves: List<Plot> = [] }
+pub data Ledger {
+  number: TownNumber,
+  commission: Commission,
+  moves: List<Plot> = [],
+  // A game that was saved without this was begun before the clerk could redraw.
+  powers: Powers = :handovers_only,
+}
+
 pub Ledger is Json
+
+pub fn Ledger.new(number: TownNumber, commission: Commission) -> Ledger {
+  Ledger { number, commission, powers: :full }
+}
 
 // Returns none if one of the moves isn't allowed.
 pub fn Ledger.replay(self) -> Game? {
-  var played = Game(@number)
+  var played = Game(@number, powers: @powers)
   for plot in @moves {
     played.play(plot) catch _ { return none }
   }

@@ -28,4 +28,5 @@ test "saved moves lead to the towns that they always have" {
   set_time_limit(120s)
   expect fingerprint(number => parse(`{"commission":"markets","number":` + "{number}" + `}`))
     == 8_337_831
+  expect fingerprint(number => parse(json.encode(Ledger(number, :markets)))) == 846_980_194
 }

@@ -2,6 +2,7 @@
 // sums.
 import random
 import ./arrivals { TownNumber }
+import ./clerk { Powers }
 import ./game { Game }
 import ./island { distance }
 
@@ -156,8 +157,8 @@ fn towns_of_a_spiteful_game(number: TownNumber) -> List<Headcount> {
 
 const election_days = [9, 24, 39, 54]
 
-fn town_after(number: TownNumber, moves: [Plot]) -> Headcount {
-  var played = Game(number)
+fn town_after(number: TownNumber, moves: [Plot], powers: Powers = :full) -> Headcount {
+  var played = Game(number, powers: powers)
   for plot in moves { played.play(plot) }
   headcount_of(played)
 }
@@ -180,31 +181,18 @@ test "however houses are placed, the clerk fetches any that all the shortest way
   for town in towns_of_a_game(number, favorite, habit) { expect plain_improvements(town) == [] }
 }
 
-// This measures these 91 games, and isn't a rule: now and then a wide gap only needs a detour.
-test "in packed towns, the wards vote within five people of each other unless no handover can help" {
-  set_time_limit(120s)
-  var uneven = 0
-  for favorite in plots {
-    towns = towns_of_a_game(favorite + 1, favorite, :packed)
-    for election_day in election_days {
-      sizes = ward_sizes(towns[election_day]).sorted()
-      if sizes[4] - sizes[0] <= 5 { continue }
-      expect not could_any_handover_help(towns[election_day])
-      uneven += 1
-    }
-  }
-
-  // That's out of 364 elections.
-  expect uneven <= 11
-}
-
-test "a ward that's walled off stays small, since any way out would cut off too many people" {
-  first = town_after(4403, [80, 72, 87, 79, 73, 81, 71, 78, 88, 63])
+test "no handover can help a ward that's walled off, since it would cut off too many people" {
+  first = town_after(4403, [80, 72, 87, 79, 73, 81, 71, 78, 88, 63], powers: :handovers_only)
   expect ward_sizes(first) == [2, 9, 7, 9, 8] and not could_any_handover_help(first)
 
-  worst = town_after(1157, [
-    11, 12, 20, 28, 27, 18, 37, 36, 38, 10, 17, 47, 46, 55, 26, 5, 4, 49, 25, 3, 16, 39, 48, 35, 9,
-  ])
+  worst = town_after(
+    1157,
+    [
+      11, 12, 20, 28, 27, 18, 37, 36, 38, 10, 17, 47, 46, 55, 26, 5, 4, 49, 25, 3, 16, 39, 48, 35,
+      9,
+    ],
+    powers: :handovers_only,
+  )
   expect ward_sizes(worst).sorted() == [4, 13, 15, 15, 18] and not could_any_handover_help(worst)
 }
 
@@ -234,4 +222,11 @@ test "a player who tries to unbalance the wards can't get them to vote over five
   set_time_limit(120s)
   towns = towns_of_a_spiteful_game(TownNumber(each(1..9)))
   for day in election_days { expect widest_gap(towns[day]) <= 5 }
+}
+
+test "once in a long while, no draft can free a ward that's walled off" {
+  town = town_after(114, [
+    6, 47, 17, 74, 10, 0, 1, 7, 13, 11, 16, 27, 60, 70, 31, 23, 25, 14, 35, 8, 18, 38, 79, 5, 33,
+  ])
+  expect ward_sizes(town) == [14, 15, 15, 6, 13] and not could_any_handover_help(town)
 }

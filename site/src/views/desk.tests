@@ -1,5 +1,5 @@
 import test_tabs { css, open_tab }
-import ../helpers { first_term, fountain_plot, label_of, open_saved_game, play }
+import ../helpers { first_term, label_of, open_saved_game, play }
 
 test "the clerk's minutes say what he did to the map" with test_tabs {
   tab = open_tab("/")
@@ -11,7 +11,7 @@ test "the clerk's minutes say what he did to the map" with test_tabs {
 }
 
 test "when a move brings two amendments, the second starts where the first ended" with test_tabs {
-  tab = open_saved_game(fountain_plot[..5])
+  tab = open_saved_game([53, 62, 31, 57, 63])
   expect tab.texts(css(".poll .name"))[2..] == ["Conger 6", "Dachshund 5", "Earthworm 3"]
   play(tab, [73])
   expect label_of(tab, 73) == "The Bagshaws, 3 people for markets, in Conger"
@@ -20,6 +20,17 @@ test "when a move brings two amendments, the second starts where the first ended
     "Dachshund (7) gives 2 people to Earthworm (3).",
   ]
   expect tab.texts(css(".poll .name"))[2..] == ["Conger 7", "Dachshund 5", "Earthworm 5"]
+}
+
+test "the minutes of a redrawing give each ward's numbers before and after" with test_tabs {
+  tab = open_tab("/")
+  tab.click("New town")
+  tab.type("Town number", "4403")
+  tab.click("Start")
+  play(tab, [80, 72, 87, 79, 73, 81, 71])
+  expect tab.texts(css(".desk li")).last() == "Redrawn: Adder from 2 to 6, Earthworm from 8 to 4."
+  expect tab.texts(css(".poll .name b")) == ["6", "7", "6", "6", "4"]
+  expect tab.texts(css(".desk q")) == ["That called for a clean sheet of paper."]
 }
 
 test "the clerk doesn't call the wards equal when they aren't" with test_tabs {

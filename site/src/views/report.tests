@@ -1,5 +1,5 @@
-import test_tabs { BrowserTab, css, wait }
-import ../helpers { fountain_plot, open_saved_game, play, read_the_news }
+import test_tabs { BrowserTab, css, open_tab, wait }
+import ../helpers { fountain_plot, open_saved_game, play, read_the_news, saved_game }
 import ../rules/wishes { Wish }
 
 with test_tabs
@@ -19,7 +19,7 @@ const honest_town: List<Int> = [
   81, 16, 86, 31, 26, 44, 76, 13, 20, 23, 17, 11, 90, 65, 40,
 ]
 
-const fountain_town: List<Int> = fountain_plot + [0]
+const fountain_town: List<Int> = fountain_plot + [40]
 
 fn finish_game(moves: [Int], commission: Str) -> BrowserTab {
   tab = open_saved_game(moves[..59], commission: commission)
@@ -44,15 +44,36 @@ fn residents_on_map(tab: BrowserTab) -> List<Int> {
 test "careful placement fills the town with fountains, and earns three rosettes" {
   tab = finish_game(fountain_town, "fountains")
   expect tab.is_visible("Three rosettes! They’re measuring you for a statue.")
-  expect tab.texts(css("dialog .goals .note")) == ["7 ahead", "12 of 11", "31 of 28"]
+  expect tab.texts(css("dialog .goals .note")) == ["2 ahead", "11 of 11", "30 of 28"]
 
   // The report agrees with what stands on the map.
-  expect tab.count(css(".lots .heart")) == 31
-  for place in [".lots", "dialog .got"] { expect buildings_in(tab, place) == [5, 3, 12] }
+  expect tab.count(css(".lots .heart")) == 30
+  for place in [".lots", "dialog .got"] { expect buildings_in(tab, place) == [9, 0, 11] }
 
   residents = residents_on_map(tab)
-  expect residents.sum() == 110 + 31 and residents[2] < residents[0]
-  expect tab.texts(css("dialog .wanted .note")) == ["If all 141 residents had an equal share"]
+  expect residents.sum() == 110 + 30 and residents[2] < residents[0]
+  expect tab.texts(css("dialog .wanted .note")) == ["If all 140 residents had an equal share"]
+}
+
+// These moves are allowed only if the clerk never redraws.
+const before_redrawing: List<Int> = [
+  53, 62, 31, 57, 63, 73, 51, 32, 33, 74, 15, 48, 75, 54, 52,
+  16, 37, 38, 66, 43, 58, 49, 24, 41, 65, 25, 44, 82, 81, 40,
+  23, 13, 88, 14, 89, 28, 21, 61, 59, 83, 10, 26, 77, 79, 6,
+  76, 27, 69, 9, 1, 36, 68, 7, 39, 17, 3, 46, 60, 70,
+]
+
+test "a game that was saved before the clerk could redraw ends as it would have" {
+  tab = open_tab("/")
+  tab.store(:local, "game", saved_game(before_redrawing).replace(`,"powers":"full"`, ""))
+  play(tab, [0])
+  tab.reload()
+  expect tab.texts(css(".goals .note")) == ["7 ahead", "12 of 11", "31 of 28"]
+  expect buildings_in(tab, ".lots") == [5, 3, 12]
+
+  tab.click("Read the final report")
+  tab.click("Play it again")
+  expect tab.stored(:local, "game") == saved_game([])
 }
 
 test "all three rosettes of Market Forces can be won" {
@@ -79,7 +100,7 @@ test "the town of fountains earns an honest mayor nothing" {
   tab = finish_game(fountain_town, "fairness")
   expect tab.is_visible("No rosettes. The wards wriggled free.")
   expect tab.count(css("dialog .met")) == 0
-  expect tab.texts(css("dialog .goals .note")) == ["6 off", "6 off", "31 of 38"]
+  expect tab.texts(css("dialog .goals .note")) == ["5 off", "5 off", "30 of 38"]
 }
 
 test "a finished town takes no more tiles, and can be played again from its report" {
