@@ -15,7 +15,7 @@ It's a page of HTML and SVG, written in Stet. Stet's pages are experimental, and
 - **A household next door to its wish is pleased,** and takes in one lodger, who votes the same way.
 - **Your commission** has three goals, worth a rosette each. New town offers three commissions, and the same town number always brings the same households.
 
-The game is saved in the browser, and any move can be undone. Starting a town replaces the old one.
+The game is saved in the browser, and any move can be undone. Starting a town replaces the old one, which can be brought back for 20 seconds. A tab that has fallen behind another catches up, and doesn't save over it.
 
 ### Where the brief was silent
 
@@ -31,11 +31,11 @@ These are proved, for calls that don't panic. The files are in site/src/rules.
 | Rule | What's proved |
 |-|-|
 | Every house is in exactly one ward. | The map has one ward for each plot, so nothing else can be written (wards.stet). |
-| Every ward stays connected. | Each ward keeps its hall, and each of its plots can be walked to from there without leaving the ward. This is checked on every redrawing, and a map that fails isn't adopted. The check is proved to pass every whole map, and no broken one (wards.stet). |
-| The clerk moves a boundary only to improve the balance. | He checks that each change narrows the gap between its two wards. It's proved that this lowers the sum of the squares of all five populations, never makes the largest ward larger or the smallest smaller, and comes to an end (clerk.stet). |
+| Every ward stays connected. | Each ward keeps its hall, and each of its plots can be walked to from there without leaving the ward. This is checked on every change, and a map that fails isn't adopted. The check is proved to pass every whole map, and no broken one (wards.stet). |
+| The clerk moves a boundary only to improve the balance. | Each change lowers the sum of the squares of all five populations, and never makes the largest ward larger or the smallest smaller. A handover between two wards also narrows the gap between them. He checks every change before he adopts it, and it's proved that his checks are enough, and that he comes to an end (clerk.stet). |
 | He never misses a house on a border. | After each move, no house could go to a ward that it touches, alone or with any more of its ward's land, so as to narrow the gap between the two and keep both whole (borders.stet). No limit on the gap is proved: see below. |
 | He doesn't look at preferences. | The new boundaries depend only on the old ones, and on how many people live on each plot, lodgers included (town.stet, game.stet). |
-| His minutes are true. | Each has exactly the two wards, the land, the people and the two populations of one change. Taken in order, they lead from the map before the move to the map after it (clerk.stet, game.stet). |
+| His minutes are true. | Each has exactly the land that one change moved. A handover's has its two wards, their populations and the people who moved, and a redrawing's has every ward's population before and after. Taken in order, they lead from the map before the move to the map after it (clerk.stet, game.stet). |
 | A pleased household has one lodger. | A house holds its family, and one more just when its wish is next door. Nobody lives anywhere else (town.stet). |
 | Votes add up to the number of residents. | A ward's votes for a wish are the people who live in it and have that wish. So they add up in each ward and in the whole town, wherever the boundaries run (election.stet). |
 | Every ten turns, the wards choose the next buildings. | There's one election for each ten turns, on the map that the clerk has just drawn. No wish has more votes than a ward's winner, a tie goes to the cheaper building, and the five winners are the next five tiles (election.stet, game.stet). |
@@ -47,21 +47,26 @@ These are only tested:
 
 - Which plots are neighbors, which the proofs take as given.
 - That nothing panics. The tests start all 9,999 towns, and play some hundreds of whole games.
-- The houses that the clerk reaches across empty land, which improvement he picks, and how close the wards end up.
+- The houses that the clerk reaches across empty land, which improvement he picks, how much empty land goes with it, when he redraws, and how close the wards end up.
 - Who arrives, the line of tiles to come, the goals, and saving.
-- That each commission's three rosettes can be won in one game. That's shown for town 1 alone.
+- That each commission's three rosettes can be won in one game. The tests show it for town 1 alone. A trial search won all three in 84 of 90 commissions, in 30 towns, and two in the rest.
 - Everything that the page shows. Page tests read back the poll, the newspaper, the two towns and the final report, and count the houses on the map at each election of a whole game.
 
 ### How close to equal?
 
-The clerk only passes land between two wards that touch. For each house that the smaller could reach across the larger's empty land, he tries one shortest way, and whatever that cuts off goes with it. So he never misses a house that would be worth fetching by every one of its shortest ways. That's proved for a house on the border. For the rest, survey.tests checks it with a search of its own, after every move of scattered, huddled and packed games.
+The clerk's usual change is a **handover** between two wards that touch. For each house that the smaller could reach across the larger's empty land, he tries one shortest way, and whatever that cuts off goes with it. So he never misses a house that would be worth fetching by every one of its shortest ways. That's proved for a house on the border. For the rest, survey.tests checks it with a search of its own, after every move of scattered, huddled and packed games.
 
-That usually keeps the wards within five people, which is one full house. It does at all 20 elections of five scattered games in the tests, and at 353 of the 364 in 91 packed ones. He falls short in two ways, and survey.tests has examples of both:
+A ward can be walled off by its neighbors' long tails, so that any way out would cut off too many people. So if the wards are still more than five people apart, which is one full house, he tries a **redrawing**. He takes each of those ways on a draft, between any two wards, and evens the draft out. He adopts the best draft as one change, if it beats the map.
 
-- **A ward can be walled off** by its neighbors' long tails, so that any way out would cut off too many people. Then no handover between two wards could help, which a search of all of them confirms for those 11 elections. Town 4403 can vote with wards of 2, 9, 7, 9 and 8, and the widest gap that's been seen is 4 against 18.
-- **A house may need a detour,** or another of its shortest ways. In a trial of 4,000 games, he had left such a house at about one election in 170, and seldom with a wide gap.
+That keeps the wards within five people at every election of the tests' 281 games. In a trial of one game in each town, it did at all but one of 39,996 elections. He falls short in two ways, and survey.tests has examples of both:
 
-**Open question:** should he rescue a ward that's walled off? He'd have to redraw three wards at once, or make a change that doesn't itself improve the balance. Either would change saved games, as detours would, so for now he does none of these.
+- **Now and then, no draft frees a ward.** Searches for lopsided towns got an election with 6 against 15, and a gap of 12 at some point in a game.
+- **He can miss a house that needs a detour,** or another of its shortest ways. In the trial that was at one election in 250, and never with a gap over five.
+
+### Open questions
+
+- **Is a gap of five close enough, and is a rare wider one acceptable?** Five is a lot at the first election, where it can be 4 against 9. Redrawing sooner or searching deeper would make moves slower, and the map jumpier.
+- **Should a player be able to get back more?** There's no redo, and only the latest game is kept. A browser that crashes can lose its last minute of moves.
 
 ## The code
 
@@ -74,6 +79,6 @@ That usually keeps the wards within five people, which is one full house. It doe
 | words.stet, remarks.stet, news.stet | What the page, the clerk and the newspaper say. |
 | views/ | Each part of the page, with its styles and tests beside it. |
 
-A saved game is only its list of moves, which is replayed. So a change to the arrivals or the clerk changes saved games, and one that no longer replays gives way to a new town.
+A saved game is only its list of moves, which is replayed. So a change to the arrivals or the clerk would change saved games, which ledger.tests watches for. A game that was begun before the clerk could redraw keeps to handovers, and its wards can end up far from equal. If a saved game can't be read or replayed, the player is told, and gets a new town.
 
 The page uses Stet's look, icons, dialogs, toasts, tooltips and shortcuts, and extra/data_table for the election returns. It leaves out extra/undo, since dropping the last saved move is enough, and still works after a reload. The poll is a bar chart, so it doesn't use extra/data_table.
