@@ -114,3 +114,12 @@ test "the game goes on when the browser has no room to save it" {
   play(tab, [45, 44])
   expect tab.is_visible("Election 1 of 4 in 8 turns")
 }
+
+test "moves that couldn't be saved aren't taken for another tab's, and are saved once there's room" {
+  tab = open_saved_game(first_term[..1])
+  tab.set_storage_full(true)
+  play(tab, first_term[1..3])
+  tab.set_storage_full(false)
+  play(tab, first_term[3..4])
+  expect tab.stored(:local, "game") == saved_game(first_term[..4])
+}
