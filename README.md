@@ -15,7 +15,19 @@ It's a page of HTML and SVG, written in Stet. Stet's pages are experimental, and
 - **A household next door to its wish is pleased,** and takes in one lodger, who votes the same way.
 - **Your commission** has three goals, worth a rosette each. New town offers three commissions, and the same town number always brings the same households.
 
-The game is saved in the browser, and any move can be undone. Starting a town replaces the old one, which can be brought back for 20 seconds. A tab that has fallen behind another catches up, and doesn't save over it.
+Any move can be undone, and there's no redo. A goal that's met is only "On course" until the town is finished.
+
+### The archive
+
+- **Looking back.** A move is one tile placed. The timeline goes to any move, and Watch runs forward from there. At an earlier move nothing can be built, tried or undone. Each newspaper's "See the map" goes to its election, and "Play on from here" makes a new game of the moves up to the one shown.
+- **My towns** lists every game that's saved in the browser, the most recently changed first. A game that's left is kept, unless it has no moves. Any can be opened, and any but the open one deleted. An unreadable game is listed as such until it's deleted. The page says so if the browser won't save, and a browser that crashes may lose its last minute of moves.
+- **Links.** "Copy link" gives an address that holds the whole game. It opens as "A shared town", which can be looked through or copied, and changes nothing that's saved.
+
+These must always hold:
+
+- A move that's looked back at, copied or opened by link shows exactly the town that playing those moves gave. So a game keeps the clerk that it was begun with.
+- Looking back, watching and opening links never change a saved game.
+- No game loses a move or disappears unless the player undoes or deletes it, even with two tabs open.
 
 ### Where the brief was silent
 
@@ -23,6 +35,10 @@ The game is saved in the browser, and any move can be undone. Starting a town re
 - A tie goes to parks, and then to markets.
 - A ward that has no vacant plot may have its building anywhere.
 - "The town they wanted" shares out as many buildings as have been won, in proportion to today's residents.
+- Moving the timeline by hand pauses Watch. A link holds the whole game, whichever move is showing.
+- "Play it again" begins a new game, so it has today's clerk.
+- A browser's tabs all have the same game open. One that has fallen behind catches up, in place of building, undoing or deleting in a game that has changed.
+- Moves that the browser won't save are kept in the tab, and saved with the next change that finds room. If another tab has changed that game meanwhile, both versions are kept.
 
 ## The rules that it keeps
 
@@ -63,10 +79,7 @@ That keeps the wards within five people at every election of the tests' 281 game
 - **Now and then, no draft frees a ward.** Searches for lopsided towns got an election with 6 against 15, and a gap of 12 at some point in a game.
 - **He can miss a house that needs a detour,** or another of its shortest ways. In the trial that was at one election in 250, and never with a gap over five.
 
-### Open questions
-
-- **Is a gap of five close enough, and is a rare wider one acceptable?** Five is a lot at the first election, where it can be 4 against 9. Redrawing sooner or searching deeper would make moves slower, and the map jumpier.
-- **Should a player be able to get back more?** There's no redo, and only the latest game is kept. A browser that crashes can lose its last minute of moves.
+The owner has settled that a gap of five is close enough, that a rare wider one is acceptable, and that not every town need allow three rosettes.
 
 ## The code
 
