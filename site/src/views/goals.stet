@@ -4,6 +4,13 @@ import ../rules/comparison { Comparison }
 import ../rules/wishes { Tally }
 import ../session
 
+// A goal that's met wins its rosette only when the town is finished.
+table Standing | label: Str {
+  unmet        | "Not met"
+  on_course    | "On course"
+  met          | "Met"
+}
+
 live commission = session.record.commission
 live pleased = session.current.town.pleased_households()
 live won = session.current.buildings_won()
@@ -22,14 +29,23 @@ pub view CommissionPanel() {
 pub view Goals() {
   <ul class="goals">
     for at, goal in @commission.goals() key at {
-      is_met = session.has_met(goal)
-      <li class.met={is_met}>
-        <Rosette label={if is_met { "Met" } else { "Not met" }}/>
+      standing = standing_of(goal)
+      <li class.met={standing == :met} class.on-course={standing == :on_course}>
+        <Rosette label={standing.label}/>
         <span class="aim">{describe(goal)}</span>
+        // The rosette's label has already told a screen reader.
+        if standing == :on_course {
+          <span class="course" aria-hidden="true">{standing.label}</span>
+        }
         <span class="note">{progress(goal, session.outcome, @won, @pleased)}</span>
       </li>
     }
   </ul>
+}
+
+fn standing_of(goal: Goal) -> Standing {
+  if not session.has_met(goal) { return :unmet }
+  if session.current.is_over() { :met } else { :on_course }
 }
 
 fn describe(goal: Goal) -> Text {

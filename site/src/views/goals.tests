@@ -1,17 +1,25 @@
 import test_tabs { css, open_tab }
-import ../helpers { first_term, open_saved_game, play }
+import ../helpers { first_term, fountain_plot, open_saved_game, play }
 
 test "the goals count only what has been won" with test_tabs {
   tab = open_tab("/")
   expect tab.texts(css(".goals .note")) == ["level", "0 of 11", "0 of 28"]
   play(tab, first_term)
   expect tab.texts(css(".goals .note")) == ["2 behind", "1 of 11", "0 of 28"]
-  expect tab.count(css(".goals .met")) == 0
+  expect tab.count(css(".goals .met, .goals .on-course")) == 0
 }
 
 test "an honest mayor gets no rosette for a forecast that happens to match" with test_tabs {
   tab = open_saved_game([], commission: "fairness")
-  expect tab.count(css(".goals .met")) == 0
+  expect tab.count(css(".goals .met, .goals .on-course")) == 0
   play(tab, first_term)
-  expect tab.texts(css(".goals .met .aim")) == ["Get within 1 building"]
+  expect tab.texts(css(".goals .on-course .aim")) == ["Get within 1 building"]
+}
+
+test "a goal that's met is only on course, until the last move wins its rosette" with test_tabs {
+  tab = open_saved_game(fountain_plot)
+  expect tab.texts(css(".goals .course")) == ["On course", "On course", "On course"]
+  expect tab.count(css(".rosette[aria-label='On course']")) == 3 and tab.count(css(".met")) == 0
+  play(tab, [40])
+  expect tab.count(css(".met .rosette[aria-label='Met']")) == 3 and tab.count(css(".course")) == 0
 }
