@@ -7,7 +7,12 @@ import ./session
 pub var target: Plot? = none
 
 // It's none unless the tile in hand can go on the target.
-pub live preview: Town? = town_after(session.current, @target)
+pub live preview: Town? = if session.can_build {
+  town_after(session.current, @target)
+} else {
+  none
+}
+
 pub live shown_town: Town = @preview else session.current.town
 
 fn town_after(played: Game, plot: Plot?) -> Town? {
@@ -17,7 +22,9 @@ fn town_after(played: Game, plot: Plot?) -> Town? {
   trial.town
 }
 
-pub fn point_at(plot: Plot) { @target = plot }
+pub fn point_at(plot: Plot) {
+  if session.can_build { @target = plot }
+}
 
 pub fn leave(plot: Plot) {
   if @target == plot { @target = none }
@@ -26,7 +33,7 @@ pub fn leave(plot: Plot) {
 // A finger can't hover, so its first tap shows the preview and its second builds.
 pub fn choose(plot: Plot, is_touch: Bool) {
   if is_touch and @target != plot and session.current.objection_to(plot) is none {
-    @target = plot
+    point_at(plot)
   } else {
     @target = none
     session.place(plot)

@@ -13,6 +13,7 @@ import ./views/masthead { Masthead }
 import ./views/new_town { NewTown }
 import ./views/poll { Poll }
 import ./views/report { Report }
+import ./views/timeline_bar { TimelineBar }
 import ./views/two_towns { TwoTowns }
 
 view Page() {
@@ -20,7 +21,7 @@ view Page() {
     <Masthead/>
     <main>
       <div class="column"><Hand/><Poll/><Desk/></div>
-      <div class="map"><Board/></div>
+      <div class="map"><Board/><TimelineBar/></div>
       <div class="column"><CommissionPanel/><TwoTowns outcome={session.outcome}/></div>
     </main>
     if dialogs.showing is some(showing) {

@@ -18,6 +18,9 @@ pub const fountain_plot: List<Int> = [
   68, 83, 34, 33, 51, 5, 25, 0, 12, 7, 17, 28, 77, 86,
 ]
 
+// That game, finished. It wins all three rosettes of The Fountain Plot.
+pub const fountain_town: List<Int> = fountain_plot + [40]
+
 // What the page saves for town 1, once these moves have been made.
 pub fn saved_game(moves: [Int], commission: Str = "fountains") -> Text {
   listed = moves.map(plot => "{plot}").join(",")
@@ -45,4 +48,23 @@ pub fn read_the_news(tab: BrowserTab) -> ignorable Text {
   said = tab.texts(css("dialog"))[0]
   tab.click("Back to town")
   said
+}
+
+pub fn look_at(tab: BrowserTab, move: Int) { tab.type("Move", "{move}") }
+
+// How many people each ward has, from Adder to Earthworm.
+pub fn ward_sizes(tab: BrowserTab) -> Text { tab.texts(css(".poll .name b")).join(" ") }
+
+// All that's said by the map, the panels and the calendar. The plots' labels are taken from the
+// screen, which is much quicker than asking for each.
+pub fn town_shown(tab: BrowserTab) -> List<Text> {
+  screen = tab.screen()
+  labels = screen.split('[').list().map(part => "{part.cut(']').0}").filter(label => label.contains(", in "))
+  expect labels.size == 91
+  labels + tab.texts(css(".calendar, .column .panel, .lots .house"))
+}
+
+// Each key that the browser holds, with its text.
+pub fn everything_saved(tab: BrowserTab) -> List<(Text, Text?)> {
+  tab.stored_keys(:local).map(key => (key, tab.stored(:local, key)))
 }

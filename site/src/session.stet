@@ -7,18 +7,25 @@ import ./rules/commissions { Commission, Goal }
 import ./rules/comparison
 import ./rules/island { Plot }
 import ./rules/ledger { Ledger }
+import ./timeline
 import ./words
 
 live saved = storage.slot(
   "game",
   Ledger(1, :fountains),
   from_text: ledger.parse,
-  on.outside_change: dialogs.close(),
+  on.outside_change: timeline.back_to_today(),
 )
 
 pub live record = @saved.value
-pub live current = @record.replay() else panic("a move was saved that isn't allowed")
+pub live history = @record.history() else panic("a move was saved that isn't allowed")
+
+// The game as it was at the move that's showing.
+pub live current = @history[timeline.move]
 pub live outcome = comparison.compare(@current)
+
+pub live can_build = not timeline.is_looking_back
+pub live can_undo = @can_build and not @record.moves.is_empty()
 
 task report_unreadable_game {
   run while @saved.is_unreadable
@@ -36,7 +43,7 @@ pub fn has_met(goal: Goal) -> Bool {
 }
 
 pub fn place(plot: Plot) {
-  if dialogs.is_news_on_its_way { return }
+  if not @can_build or dialogs.is_news_on_its_way { return }
   if @current.objection_to(plot) is some(refusal) {
     return toasts.show(words.refusal(refusal), duration: 3s)
   }
@@ -48,9 +55,9 @@ pub fn place(plot: Plot) {
 }
 
 pub fn undo() {
-  if @record.moves.is_empty() { return }
+  if not @can_undo { return }
   dialogs.close()
-  save(Ledger { ..@record, moves: @record.moves[..@record.moves.size - 1] })
+  save(@record.up_to(@record.moves.size - 1))
 }
 
 pub fn start(number: TownNumber, commission: Commission) { switch_to(Ledger(number, commission)) }
@@ -59,7 +66,7 @@ pub fn start(number: TownNumber, commission: Commission) { switch_to(Ledger(numb
 action switch_to(next: Ledger) {
   overlap if running
 
-  dialogs.close()
+  timeline.back_to_today()
   replaced = copy @record
   if not save(next) or replaced.moves.is_empty() { return }
   notice = "Your game in {town_name(replaced.number)} has been replaced."

@@ -21,15 +21,27 @@ pub fn Ledger.new(number: TownNumber, commission: Commission) -> Ledger {
   Ledger { number, commission, powers: :full }
 }
 
-// Returns none if one of the moves isn't allowed.
-pub fn Ledger.replay(self) -> Game? {
+// The same game, as it was after this many moves.
+pub fn Ledger.up_to(self, move: Int) -> Ledger {
+  require 0 <= move <= @moves.size
+
+  Ledger { ..self, moves: @moves[..move] }
+}
+
+// The game before its first move, and after each. Returns none if one of the moves isn't allowed.
+pub fn Ledger.history(self) -> List<Game>? {
   var played = Game(@number, powers: @powers)
+  var games: List<Game> = [played]
   for plot in @moves {
     played.play(plot) catch _ { return none }
+    games.push(played)
   }
 
-  played
+  games
 }
+
+// Returns none if one of the moves isn't allowed.
+pub fn Ledger.replay(self) -> Game? { (try @history()).last() }
 
 // Returns none unless the text is a game that could have been played.
 pub fn parse(text: Str) -> Ledger? {

@@ -77,7 +77,7 @@ view PlotButton(plot: Plot) {
     class="plain plot"
     style.left="{(plot_center(plot).x - left) / width * 100.0}%"
     style.top="{(plot_center(plot).y - top) / height * 100.0}%"
-    class.open={session.current.objection_to(plot) is none}
+    class.open={session.can_build and session.current.objection_to(plot) is none}
     aria-label={words.lot(@town, plot)}
     data-tip={if @town.lots[plot] is :vacant { none } else { words.lot(@town, plot) }}
     on.pointerenter={if not event.touch { aim.point_at(plot) }}

@@ -1,6 +1,7 @@
 .gazette { width: min(35rem, 100vw - 1rem); max-width: none; padding: clamp(0.8rem, 3vw, 1.5rem); border-radius: 4px; }
 article { display: grid; grid-template-columns: minmax(0, 1fr); gap: 0.6rem; text-align: center; }
 article > * { margin: 0; }
+.row { justify-content: center; }
 
 .banner { font: italic 700 1.4rem/1.1 var(--font-heading); }
 

@@ -8,6 +8,7 @@ import ../rules/election { Election }
 import ../rules/wards { Ward }
 import ../rules/wishes { Tally, Wish }
 import ../session
+import ../timeline
 import ./sprites { TileIcon }
 
 pub data Return { ward: Text, parks: Int, markets: Int, fountains: Int, total: Int, winner: Wish }
@@ -33,7 +34,10 @@ pub view Gazette(index: Int, on.close) {
       </ol>
       <Returns count={count}/>
       <p class="note">{news.ties(count).join(" ")}</p>
-      <button class="primary" on.click={on.close()}>"Back to town"</button>
+      <div class="row">
+        <button on.click={timeline.go_to_election(index)}>"See the map"</button>
+        <button class="primary" on.click={on.close()}>"Back to town"</button>
+      </div>
     </article>
   </dialog.Dialog>
 }

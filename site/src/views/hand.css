@@ -7,6 +7,7 @@
 .queue ol { display: flex; }
 .queue li { --icon-size: 112%; flex: 0 1 1.9rem; min-width: 0; }
 
+.idle :is(.for-mouse, .for-finger) { opacity: 0.4; }
 @media (hover: hover) { .for-finger { display: none; } }
 @media (hover: none) { .for-mouse { display: none; } }
 

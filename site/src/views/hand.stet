@@ -7,7 +7,7 @@ import ../words
 import ./sprites { TileIcon }
 
 pub view Hand() {
-  <section class="panel hand" aria-label="Your move">
+  <section class="panel hand" class.idle={not session.can_build} aria-label="Your move">
     if session.current.tile_in_hand() is some(tile) {
       <div class="held">
         <TileIcon tile={tile}/>

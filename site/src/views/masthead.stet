@@ -14,7 +14,7 @@ pub view Masthead() {
       <button
         class="ghost"
         aria-label="Undo"
-        disabled={session.record.moves.is_empty()}
+        disabled={not session.can_undo}
         on.click={session.undo()}
       >
         <Icon name={icons.undo_2}/><span class="wide-only">"Undo"</span>

@@ -1,5 +1,5 @@
 import test_tabs { BrowserTab, css, open_tab, wait }
-import ../helpers { fountain_plot, open_saved_game, play, read_the_news, saved_game }
+import ../helpers { fountain_town, open_saved_game, play, read_the_news, saved_game }
 import ../rules/wishes { Wish }
 
 with test_tabs
@@ -18,8 +18,6 @@ const honest_town: List<Int> = [
   9, 58, 45, 33, 62, 74, 87, 43, 60, 41, 24, 19, 83, 79, 21,
   81, 16, 86, 31, 26, 44, 76, 13, 20, 23, 17, 11, 90, 65, 40,
 ]
-
-const fountain_town: List<Int> = fountain_plot + [40]
 
 fn finish_game(moves: [Int], commission: Str) -> BrowserTab {
   tab = open_saved_game(moves[..59], commission: commission)
