@@ -1,0 +1,29 @@
+import ../helpers { fountain_town, saved_game }
+
+fn game_of(moves: [Int], commission: Str = "fountains") -> Ledger {
+  ledger.parse(saved_game(moves, commission: commission)) else panic("that isn't a game")
+}
+
+test "a game has rosettes only once it's finished" {
+  expect Entry(game_of(fountain_town[..59]), 1).rosettes is none
+  expect Entry(game_of(fountain_town), 1).rosettes == 3
+  expect Entry(game_of(fountain_town, commission: "markets"), 1).rosettes == 1
+  expect Entry(game_of(fountain_town, commission: "fairness"), 1).rosettes == 0
+}
+
+test "an entry reads back, and the page that kept one game can read it too" {
+  written = Entry(game_of(fountain_town[..each(0, 12, 60)]), 7)
+  expect parse(written.text()) == written and ledger.parse(written.text()) == written.ledger
+}
+
+test "a game that was saved before the archive is the oldest, and keeps its clerk" {
+  expect parse(saved_game(fountain_town)) == Entry(game_of(fountain_town), 0)
+  expect parse(`{"number":3,"commission":"markets"}`)?.ledger.powers == :handovers_only
+}
+
+test "an entry that has been altered is replayed" {
+  text = Entry(game_of(fountain_town), 7).text()
+  expect parse(text.replace("[54,44,", "[54,54,")) is none
+  expect parse(text.replace(`"rosettes":3`, `"rosettes":1`))?.rosettes == 3
+  for size in 0..text.size { expect parse(text.first_bytes(size)) is none }
+}
