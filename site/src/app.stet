@@ -11,6 +11,7 @@ import ./views/hand { Hand }
 import ./views/help { Help }
 import ./views/masthead { Masthead }
 import ./views/new_town { NewTown }
+import ./views/notices { Notices }
 import ./views/poll { Poll }
 import ./views/report { Report }
 import ./views/timeline_bar { TimelineBar }
@@ -21,7 +22,7 @@ view Page() {
     <Masthead/>
     <main>
       <div class="column"><Hand/><Poll/><Desk/></div>
-      <div class="map"><Board/><TimelineBar/></div>
+      <div class="map"><Notices/><Board/><TimelineBar/></div>
       <div class="column"><CommissionPanel/><TwoTowns outcome={session.outcome}/></div>
     </main>
     if dialogs.showing is some(showing) {

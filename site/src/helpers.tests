@@ -1,5 +1,6 @@
 // Steps and questions that the page's tests share.
 import test_tabs { BrowserTab, css, open_blank_tab, wait }
+import ./rules/entry
 
 // The first ten moves of a game in town 1. They leave these households in each ward:
 //
@@ -21,7 +22,7 @@ pub const fountain_plot: List<Int> = [
 // That game, finished. It wins all three rosettes of The Fountain Plot.
 pub const fountain_town: List<Int> = fountain_plot + [40]
 
-// What the page saves for town 1, once these moves have been made.
+// What the page saved for town 1 before it had an archive, once these moves have been made.
 pub fn saved_game(moves: [Int], commission: Str = "fountains") -> Text {
   listed = moves.map(plot => "{plot}").join(",")
   `{"number":1,"commission":"` + commission + `","moves":[` + listed + `],"powers":"full"}`
@@ -59,7 +60,10 @@ pub fn ward_sizes(tab: BrowserTab) -> Text { tab.texts(css(".poll .name b")).joi
 // screen, which is much quicker than asking for each.
 pub fn town_shown(tab: BrowserTab) -> List<Text> {
   screen = tab.screen()
-  labels = screen.split('[').list().map(part => "{part.cut(']').0}").filter(label => label.contains(", in "))
+  labels = screen.split('[')
+    .list()
+    .map(part => "{part.cut(']').0}")
+    .filter(label => label.contains(", in "))
   expect labels.size == 91
   labels + tab.texts(css(".calendar, .column .panel, .lots .house"))
 }
@@ -67,4 +71,18 @@ pub fn town_shown(tab: BrowserTab) -> List<Text> {
 // Each key that the browser holds, with its text.
 pub fn everything_saved(tab: BrowserTab) -> List<(Text, Text?)> {
   tab.stored_keys(:local).map(key => (key, tab.stored(:local, key)))
+}
+
+// The moves of each readable game that the browser holds, the most recently changed first.
+pub fn saved_moves(tab: BrowserTab) -> List<List<Int>> {
+  everything_saved(tab)
+    .filter_map(((_, text)) => entry.parse(try text))
+    .sorted_by(found => -found.changed)
+    .map(found => found.ledger.moves.map(plot => Int(plot)))
+}
+
+pub fn start_town(tab: BrowserTab, number: Int) {
+  tab.click("New town")
+  tab.type("Town number", "{number}")
+  tab.click("Start")
 }

@@ -1,24 +1,30 @@
-// The game that's being played, which is saved in the browser, and all the ways to change it.
-import storage
+// The game that's showing, and all that the player can do with it.
 import widgets/toasts
 import ./dialogs
-import ./rules/arrivals { TownNumber, town_name }
+import ./rules/arrivals { TownNumber }
 import ./rules/commissions { Commission, Goal }
 import ./rules/comparison
+import ./rules/game { Game }
 import ./rules/island { Plot }
 import ./rules/ledger { Ledger }
+import ./shelf
 import ./timeline
 import ./words
 
-live saved = storage.slot(
-  "game",
-  Ledger(1, :fountains),
-  from_text: ledger.parse,
-  on.outside_change: timeline.back_to_today(),
-)
+// This stands in while there's no game to show, and is saved from its first move.
+const first_town = Ledger(1, :fountains)
 
-pub live record = @saved.value
-pub live history = @record.history() else panic("a move was saved that isn't allowed")
+live saved_history = shelf.open_game?.history()
+live has_saved_game = @saved_history is not none
+live is_unreadable = shelf.open_key is not none and not @has_saved_game
+
+pub live record: Ledger = if @has_saved_game and shelf.open_game is some(saved) {
+  saved
+} else {
+  first_town
+}
+
+pub live history: List<Game> = @saved_history else [Game(first_town.number)]
 
 // The game as it was at the move that's showing.
 pub live current = @history[timeline.move]
@@ -28,7 +34,8 @@ pub live can_build = not timeline.is_looking_back
 pub live can_undo = @can_build and not @record.moves.is_empty()
 
 task report_unreadable_game {
-  run while @saved.is_unreadable
+  run while @is_unreadable
+  restart on shelf.open_key
 
   toasts.show(
     "Your saved game couldn’t be read, so this is a new one.",
@@ -48,44 +55,41 @@ pub fn place(plot: Plot) {
     return toasts.show(words.refusal(refusal), duration: 3s)
   }
 
+  if was_behind() { return }
   elections_held = @current.elections.size
-  if not save(Ledger { ..@record, moves: @record.moves + [plot] }) { return }
+  if @has_saved_game {
+    shelf.build(plot)
+  } else {
+    shelf.begin(Ledger { ..first_town, moves: [plot] })
+  }
+
   if @current.elections.size > elections_held { dialogs.announce(:gazette(elections_held)) }
   if @current.is_over() { dialogs.announce(:report) }
 }
 
 pub fn undo() {
-  if not @can_undo { return }
+  if not @can_undo or was_behind() { return }
   dialogs.close()
-  save(@record.up_to(@record.moves.size - 1))
+  shelf.undo()
 }
 
-pub fn start(number: TownNumber, commission: Commission) { switch_to(Ledger(number, commission)) }
-
-// A slip of the hand can get here, so the game that's replaced is offered back.
-action switch_to(next: Ledger) {
-  overlap if running
-
+pub fn start(number: TownNumber, commission: Commission) {
+  shelf.catch_up()
+  shelf.begin(Ledger(number, commission))
   timeline.back_to_today()
-  replaced = copy @record
-  if not save(next) or replaced.moves.is_empty() { return }
-  notice = "Your game in {town_name(replaced.number)} has been replaced."
-  if await toasts.show_with_button(notice, "Bring it back", duration: 20s) { switch_to(replaced) }
 }
 
-// A tab that was asleep may be showing an old game. Then it only catches up, and this returns
-// false.
-fn save(next: Ledger) -> ignorable Bool {
-  shown = copy @record
-  is_saved = @saved.change(newest => {
-    if newest != shown { return false }
-    newest = copy next
-    true
-  })
+// Someone who's looking back can go on doing so while another tab plays the same game.
+pub fn follow_other_tab(is_same_game: Bool) {
+  if is_same_game and timeline.is_looking_back { dialogs.close() } else { timeline.back_to_today() }
+}
 
-  if not is_saved {
+// A tab that was asleep may be showing an old game. Then it only catches up.
+fn was_behind() -> Bool {
+  has_moved_on = shelf.catch_up()
+  if has_moved_on {
     toasts.show("The game has moved on in another tab. Here’s how it stands.")
   }
 
-  is_saved
+  has_moved_on
 }

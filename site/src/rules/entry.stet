@@ -42,7 +42,7 @@ fn rosettes_won(game: Ledger) -> Int? {
 
 pub fn Entry.text(self) -> Text {
   json.encode(Filed {
-    ledger: format.Flat { value: @ledger },
+    ledger: format.Flat(@ledger),
     changed: @changed,
     rosettes: @rosettes,
     seal: @seal(),

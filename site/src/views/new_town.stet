@@ -52,7 +52,8 @@ pub view NewTown(on.close) {
       </div>
       <p class="note">
         "A number always brings the same households, so a friend can try your town. "
-        "This replaces {town_name(session.record.number)}, which is number {session.record.number}."
+        "{town_name(session.record.number)} is number {session.record.number}. "
+        "Any game of yours that has a move stays in My towns."
       </p>
       <footer>
         <button type="button" on.click={on.close()}>"Cancel"</button>

@@ -1,5 +1,5 @@
 import test_tabs { css, open_tab }
-import ../helpers { play }
+import ../helpers { play, saved_moves, start_town }
 
 with test_tabs
 
@@ -33,16 +33,14 @@ test "a bad number or a change of mind leaves the game as it was" {
   expect tab.is_visible("Election 1 of 4 in 9 turns") and tab.is_visible("The Fountain Plot")
 }
 
-test "bringing back the old town offers the new one back too, if it's been played" {
+test "starting a town keeps the game that's left, unless it has no moves" {
   tab = open_tab("/")
   play(tab, [45, 44])
-  tab.click("New town")
-  tab.type("Town number", "77")
-  tab.click("Start")
-  play(tab, [45])
-  tab.click("Bring it back")
-  expect tab.texts(css(".calendar p")) == ["Much Wriggling", "Election 1 of 4 in 8 turns"]
-  tab.press("f8")
-  tab.press("enter")
-  expect tab.texts(css(".calendar p")) == ["Nether Dither", "Election 1 of 4 in 9 turns"]
+  start_town(tab, 77)
+  start_town(tab, 1)
+  play(tab, [46])
+  expect saved_moves(tab) == [[46], [45, 44]]
+  tab.click("Undo")
+  start_town(tab, 77)
+  expect saved_moves(tab) == [[], [45, 44]]
 }

@@ -1,5 +1,6 @@
 import test_tabs { BrowserTab, css, open_tab, wait }
-import ../helpers { fountain_town, open_saved_game, play, read_the_news, saved_game }
+import ../helpers { fountain_town, open_saved_game, play, read_the_news, saved_game, saved_moves }
+import ../rules/ledger { Ledger }
 import ../rules/wishes { Wish }
 
 with test_tabs
@@ -71,7 +72,8 @@ test "a game that was saved before the clerk could redraw ends as it would have"
 
   tab.click("Read the final report")
   tab.click("Play it again")
-  expect tab.stored(:local, "game") == saved_game([])
+  key = tab.stored(:local, "game.open") else panic("no game is open")
+  expect ledger.parse(tab.stored(:local, key) else "") == Ledger(1, :fountains)
 }
 
 test "all three rosettes of Market Forces can be won" {
@@ -111,11 +113,9 @@ test "a finished town takes no more tiles, and can be played again from its repo
   expect tab.count(css("dialog")) == 0 and tab.is_visible("The Fairweathers")
 }
 
-test "a finished town that's played again by mistake can be brought back" {
+test "a finished town that's played again is kept" {
   tab = finish_game(fountain_town, "fountains")
   tab.click("Play it again")
-  expect tab.is_visible("Your game in Much Wriggling has been replaced.")
-  tab.click("Bring it back")
   tab.reload()
-  expect tab.is_visible("The town is finished") and buildings_in(tab, ".lots").sum() == 20
+  expect tab.is_visible("The Fairweathers") and saved_moves(tab) == [[], fountain_town]
 }

@@ -33,7 +33,13 @@ pub view TimelineBar() {
     <div class="whereabouts">
       if timeline.is_looking_back {
         <p class="then">"Looking back: {@position}"</p>
-        <button class="small primary" on.click={timeline.back_to_today(); Window.focus("timeline")}>
+        <button
+          class="small primary"
+          on.click={
+            timeline.back_to_today()
+            Window.focus("timeline")
+          }
+        >
           "Back to today"
         </button>
       } else {

@@ -1,0 +1,115 @@
+// Keeps the archive in the browser. Each game has a key of its own, so that neither damage nor
+// another tab's save can spoil the others.
+import page
+import storage
+import ./rules/archive { Archive, Kept }
+import ./rules/entry
+import ./rules/island { Plot }
+import ./rules/ledger { Ledger }
+import ./session
+
+// Before the archive there was only one game, which is still under this key.
+const first_key = "game"
+const bookmark_key = "game.open"
+
+// An archive, with the texts that the browser held when it was last compared with them.
+data Shelf { kept: Archive = Archive(), texts: Map<Text, Text> = Map(), bookmark: Text? = none }
+
+var shelf = caught_up(Shelf {})
+live other_tabs = storage.watch(first_key, on.outside_change: catch_up())
+
+pub live kept = @shelf.kept
+pub live open_key = @kept.open_key()
+pub live open_game = if @open_key is some(key) { @kept.ledger_of(key) } else { none }
+pub live is_saved = @kept.unsaved.is_empty() and @kept.bookmark == @shelf.bookmark
+
+// A tab that was asleep has missed what the others saved, so this comes before any change. It
+// returns whether the open game is no longer as it was.
+pub fn catch_up() -> ignorable Bool {
+  before = copy (@open_key, @open_game)
+  @shelf = caught_up(@shelf)
+  has_moved_on = (@open_key, @open_game) != before
+  if has_moved_on {
+    session.follow_other_tab(is_same_game: @open_key == before.0)
+  }
+
+  has_moved_on
+}
+
+pub fn begin(game: Ledger) {
+  @shelf.kept.begin(new_key(), game)
+  save()
+}
+
+pub fn build(plot: Plot) {
+  @shelf.kept.build(@open_key else return, plot)
+  save()
+}
+
+pub fn undo() {
+  @shelf.kept.undo(@open_key else return)
+  save()
+}
+
+fn new_key() -> Text { "{first_key}/{page.uuid()}" }
+
+fn caught_up(take known: Shelf) -> Shelf {
+  var texts = Map<Text, Text>()
+  for key in Storage.keys(:local) {
+    if key != first_key and not key.starts_with("{first_key}/") { continue }
+    text = Storage.get(:local, key) else continue
+    if known.texts.get(key) != text { known.kept.take_in(key, read(text), new_key()) }
+    texts[key] = text
+  }
+
+  for key, _ in known.texts {
+    if not texts.has(key) { known.kept.take_in(key, none, new_key()) }
+  }
+
+  bookmark = Storage.get(:local, bookmark_key)
+  if bookmark != known.bookmark { known.kept.follow(bookmark) }
+  Shelf { kept: known.kept, texts, bookmark }
+}
+
+fn read(text: Str) -> Kept { :game(entry.parse(text) else return :unreadable) }
+
+// Whatever the browser refuses stays unsaved, and is tried again after the next change.
+fn save() {
+  write_games()
+  move_bookmark()
+  if remove_games() {
+    // That may have made room.
+    write_games()
+    move_bookmark()
+  }
+}
+
+fn write_games() {
+  for key in copy @kept.unsaved {
+    some(:game(changed)) = @kept.games.get(key) else continue
+    text = changed.text()
+    if not Storage.set(:local, key, text) { continue }
+    @shelf.texts[key] = text
+    @shelf.kept.mark_saved(key)
+  }
+}
+
+// Neither a reload nor another tab is sent to a game that isn't there yet.
+fn move_bookmark() {
+  key = copy @kept.bookmark else return
+  if key != @shelf.bookmark and @shelf.texts.has(key) and Storage.set(:local, bookmark_key, key) {
+    @shelf.bookmark = key
+  }
+}
+
+// Returns whether any were removed.
+fn remove_games() -> Bool {
+  waiting = @kept.unsaved.size
+  for key in copy @kept.unsaved {
+    if @kept.games.has(key) or not Storage.set(:local, key, none) { continue }
+    _ = @shelf.texts.swap_remove(key)
+    @shelf.kept.mark_saved(key)
+  }
+
+  @kept.unsaved.size < waiting
+}
