@@ -1,3 +1,4 @@
+import widgets/dialog
 import widgets/toasts
 import widgets/tooltips
 import ./dialogs
@@ -10,6 +11,7 @@ import ./views/goals { CommissionPanel }
 import ./views/hand { Hand }
 import ./views/help { Help }
 import ./views/masthead { Masthead }
+import ./views/my_towns { MyTowns }
 import ./views/new_town { NewTown }
 import ./views/notices { Notices }
 import ./views/poll { Poll }
@@ -30,9 +32,11 @@ view Page() {
         :gazette(index) => <Gazette index={index} on.close={dialogs.close()}/>
         :report => <Report on.close={dialogs.close()}/>
         :help => <Help on.close={dialogs.close()}/>
+        :my_towns => <MyTowns on.close={dialogs.close()}/>
         :new_town => <NewTown on.close={dialogs.close()}/>
       }
     }
+    <dialog.ConfirmDialog/>
     <toasts.ToastList/>
     <tooltips.Tooltips delay={1s}/>
   </div>

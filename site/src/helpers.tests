@@ -86,3 +86,14 @@ pub fn start_town(tab: BrowserTab, number: Int) {
   tab.type("Town number", "{number}")
   tab.click("Start")
 }
+
+// The rows of My towns, which is opened and closed again.
+pub fn my_towns(tab: BrowserTab) -> List<Text> {
+  tab.click("My towns")
+  cells = tab.texts(css(".my-towns td"))
+  tab.click("Back to town")
+  cells.chunks(4).filter(row => row.size == 4).map(row => row[..3].join(" / "))
+}
+
+pub const finished_town = "Much Wriggling, town 1 / The Fountain Plot / 3 rosettes"
+pub const third_town = "Upper Fidget, town 3 / The Fountain Plot / 1 move"

@@ -1,4 +1,5 @@
 // The game that's showing, and all that the player can do with it.
+import widgets/dialog
 import widgets/toasts
 import ./dialogs
 import ./rules/arrivals { TownNumber }
@@ -14,9 +15,11 @@ import ./words
 // This stands in while there's no game to show, and is saved from its first move.
 const first_town = Ledger(1, :fountains)
 
+const changed_elsewhere = "Another tab has just used that game, so nothing was done."
+
 live saved_history = shelf.open_game?.history()
 live has_saved_game = @saved_history is not none
-live is_unreadable = shelf.open_key is not none and not @has_saved_game
+pub live is_unreadable = shelf.open_key is not none and not @has_saved_game
 
 pub live record: Ledger = if @has_saved_game and shelf.open_game is some(saved) {
   saved
@@ -77,6 +80,30 @@ pub fn start(number: TownNumber, commission: Commission) {
   shelf.catch_up()
   shelf.begin(Ledger(number, commission))
   timeline.back_to_today()
+}
+
+pub fn show_my_towns() {
+  shelf.catch_up()
+  dialogs.show(:my_towns)
+}
+
+pub fn open(key: Str) {
+  shelf.catch_up()
+  if shelf.open(key) { timeline.back_to_today() } else { toasts.show(changed_elsewhere) }
+}
+
+// The open game can't be deleted, unless it's unreadable and so isn't the one that shows.
+pub fn can_delete(key: Str) -> Bool { shelf.open_key != key or @is_unreadable }
+
+// Only the game that the player was asked about goes, and not what another tab has made of it.
+pub action delete(key: Text, question: Text, detail: Text) {
+  skip if running
+
+  seen = copy shelf.kept.games.get(key)
+  if not await dialog.confirm(question, detail: detail, accept: "Delete", is_destructive: true) { return }
+  shelf.catch_up()
+  if shelf.kept.games.get(key) != seen or not can_delete(key) { return toasts.show(changed_elsewhere) }
+  shelf.delete(key)
 }
 
 // Someone who's looking back can go on doing so while another tab plays the same game.

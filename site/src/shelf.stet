@@ -51,6 +51,19 @@ pub fn undo() {
   save()
 }
 
+// Returns false if the game has gone.
+pub fn open(key: Str) -> Bool {
+  if @kept.ledger_of(key) is none { return false }
+  @shelf.kept.open(key)
+  save()
+  true
+}
+
+pub fn delete(key: Str) {
+  @shelf.kept.delete(key)
+  save()
+}
+
 fn new_key() -> Text { "{first_key}/{page.uuid()}" }
 
 fn caught_up(take known: Shelf) -> Shelf {

@@ -22,6 +22,9 @@ pub view Masthead() {
       <button class="ghost" aria-label="New town" on.click={dialogs.show(:new_town)}>
         <Icon name={icons.map}/><span class="wide-only">"New town"</span>
       </button>
+      <button class="ghost" aria-label="My towns" on.click={session.show_my_towns()}>
+        <Icon name={icons.library}/><span class="wide-only">"My towns"</span>
+      </button>
       <button class="ghost" aria-label="How to play" on.click={dialogs.show(:help)}>
         <Icon name={icons.book_open}/><span class="wide-only">"How to play"</span>
       </button>

@@ -1,0 +1,116 @@
+import test_tabs { BrowserTab, css, in_row, open_tab }
+import ../helpers {
+  everything_saved, finished_town, first_term, fountain_town, my_towns, open_saved_game, play,
+  saved_game, saved_moves, start_town, third_town, ward_sizes,
+}
+
+with test_tabs
+
+fn choose(tab: BrowserTab, town: Str, button: Str) {
+  tab.click("My towns")
+  tab.click(in_row(town, button))
+}
+
+fn answer(tab: BrowserTab, button: Str) { tab.click(css(".confirm button", text: button)) }
+
+test "the list is empty until there's a game" {
+  tab = open_tab("/")
+  tab.click("My towns")
+  expect tab.is_visible("Your town will be here from its first move.")
+}
+
+test "games are listed by their latest change, and can be opened and deleted" {
+  set_time_limit(120s)
+  tab = open_saved_game(fountain_town)
+  start_town(tab, 2)
+  start_town(tab, 3)
+  play(tab, [45])
+  expect my_towns(tab) == [third_town, finished_town]
+
+  choose(tab, "Much Wriggling, town 1", "Open")
+  expect tab.count(css("dialog")) == 0
+  tab.reload()
+  expect ward_sizes(tab) == "28 30 28 26 28" and my_towns(tab) == [third_town, finished_town]
+
+  choose(tab, "Upper Fidget, town 3", "Delete")
+  expect tab.count(in_row("Much Wriggling, town 1", "Delete")) == 0
+  answer(tab, "Cancel")
+  tab.click("Back to town")
+  expect my_towns(tab) == [third_town, finished_town]
+  choose(tab, "Upper Fidget, town 3", "Delete")
+  answer(tab, "Delete")
+  tab.click("Back to town")
+  expect my_towns(tab) == [finished_town]
+  tab.reload()
+  expect my_towns(tab) == [finished_town]
+}
+
+test "a game that's opened can be continued, and the empty one that's left goes" {
+  tab = open_saved_game([45])
+  start_town(tab, 3)
+  play(tab, [45])
+  start_town(tab, 2)
+  choose(tab, "Much Wriggling, town 1", "Open")
+  play(tab, [44])
+  expect my_towns(tab) == ["Much Wriggling, town 1 / The Fountain Plot / 2 moves", third_town]
+}
+
+test "an unreadable game is listed until it's deleted, and spoils no other" {
+  damaged = each(saved_game([45, 45]), saved_game([45]).first_bytes(30))
+  tab = open_saved_game(first_term[..2])
+  start_town(tab, 3)
+  play(tab, [45])
+  tab.store(:local, "game", damaged)
+  tab.reload()
+  expect my_towns(tab) == [third_town, "A game that can’t be read /  / "]
+  play(tab, [44])
+  expect tab.stored(:local, "game") == damaged
+
+  choose(tab, "A game that can’t be read", "Delete")
+  answer(tab, "Delete")
+  expect tab.stored(:local, "game") is none and saved_moves(tab) == [[45, 44]]
+}
+
+test "an unreadable game can be deleted even if it was the last one opened" {
+  tab = open_saved_game([45, 45])
+  choose(tab, "A game that can’t be read", "Delete")
+  answer(tab, "Delete")
+  expect everything_saved(tab).is_empty()
+}
+
+test "a tab that slept while another played and started a town loses neither game" {
+  set_time_limit(120s)
+  awake = open_saved_game(fountain_town[..12])
+  play(awake, [89])
+  start_town(awake, 3)
+  play(awake, [45])
+
+  asleep = test_tabs.open_blank_tab(browser: "asleep")
+  asleep.store(:local, "game", saved_game(fountain_town[..12]))
+  asleep.visit("/")
+  for (key, text) in everything_saved(awake) { asleep.store(:local, key, text, is_heard: false) }
+  if each(true, false) { asleep.click("Vacant plot 91, in Conger") }
+  expect everything_saved(asleep) == everything_saved(awake)
+  expect my_towns(asleep) == [third_town, "Much Wriggling, town 1 / The Fountain Plot / 13 moves"]
+}
+
+test "a game isn't deleted if another tab has played or opened it since the question was asked" {
+  tab = open_saved_game([45])
+  start_town(tab, 3)
+  play(tab, [45])
+  choose(tab, "Much Wriggling, town 1", "Delete")
+  (key, text) = each(("game", saved_game([45, 44])), ("game.open", "game"))
+  tab.store(:local, key, text, is_heard: each(true, false))
+  answer(tab, "Delete")
+  expect saved_moves(tab).size == 2
+  expect tab.is_visible("Another tab has just used that game, so nothing was done.")
+}
+
+test "a game that another tab has deleted can't be opened" {
+  tab = open_saved_game([45])
+  start_town(tab, 3)
+  tab.click("My towns")
+  tab.store(:local, "game", none, is_heard: false)
+  tab.click(in_row("Much Wriggling, town 1", "Open"))
+  expect tab.texts(css(".my-towns td strong")) == ["Upper Fidget, town 3"]
+}
