@@ -76,9 +76,13 @@ pub fn undo() {
   shelf.undo()
 }
 
-pub fn start(number: TownNumber, commission: Commission) {
+pub fn start(number: TownNumber, commission: Commission) { begin(Ledger(number, commission)) }
+
+pub fn play_on() { begin(@record.up_to(timeline.move)) }
+
+fn begin(take game: Ledger) {
   shelf.catch_up()
-  shelf.begin(Ledger(number, commission))
+  shelf.begin(game)
   timeline.back_to_today()
 }
 

@@ -1,7 +1,7 @@
 import test_tabs { css, open_tab, wait }
 import ./helpers {
-  everything_saved, first_term, fountain_town, label_of, look_at, open_saved_game, play,
-  read_the_news, town_shown, ward_sizes,
+  everything_saved, finished_town, my_towns, old_clerks_town, saved_moves, start_town, first_term,
+  fountain_town, label_of, look_at, open_saved_game, play, read_the_news, town_shown, ward_sizes,
 }
 
 with test_tabs
@@ -107,4 +107,52 @@ test "the keyboard goes along the timeline, which grows with the game" {
   tab.press("end")
   play(tab, first_term[3..4])
   expect tab.is_visible("Today: move 4 of 4") and tab.value("Move") == "4"
+}
+
+fn winners(tab: test_tabs.BrowserTab) -> Text {
+  tab.texts(css(".winners .sr-only")).join(", ").replace("chose a ", "")
+}
+
+test "playing on from an earlier move can change an election, and the original is kept" {
+  set_time_limit(120s)
+  tab = open_saved_game(fountain_town)
+  look_at(tab, 24)
+  tab.click("Play on from here")
+  play(tab, [71])
+  wait(1s)
+  expect winners(tab) == "market, park, park, market, fountain"
+  tab.click("Back to town")
+  expect ward_sizes(tab) == "14 13 14 14 15"
+  expect my_towns(tab) == ["Much Wriggling, town 1 / The Fountain Plot / 25 moves", finished_town]
+
+  tab.click("My towns")
+  tab.click(test_tabs.in_row("3 rosettes", "Open"))
+  tab.click("Results of election 2")
+  expect winners(tab) == "fountain, park, park, fountain, fountain"
+}
+
+test "playing on while watching copies the move that's showing, and stops there" {
+  tab = open_saved_game(first_term)
+  tab.click("Watch")
+  wait(1200ms)
+  tab.click("Play on from here")
+  wait(2s)
+  expect tab.is_visible("Today: move 2 of 2") and saved_moves(tab) == [first_term[..2], first_term]
+}
+
+test "a copy keeps the clerk that its game was begun with, and a new game has today's" {
+  tab = test_tabs.open_blank_tab()
+  tab.store(:local, "game", old_clerks_town)
+  tab.visit("/")
+  expect my_towns(tab) == ["Nether Fidget, town 4403 / The Fountain Plot / 10 moves"]
+  expect ward_sizes(tab) == "2 9 7 9 8"
+  look_at(tab, 9)
+  tab.click("Play on from here")
+  play(tab, [63])
+  tab.reload()
+  expect ward_sizes(tab) == "2 9 7 9 8" and saved_moves(tab).size == 2
+
+  start_town(tab, 4403)
+  play(tab, saved_moves(tab)[1])
+  expect ward_sizes(tab) == "8 7 7 6 7"
 }

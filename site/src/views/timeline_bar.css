@@ -1,4 +1,4 @@
-.panel.timeline { gap: 0.2rem; padding: 0.35rem 0.7rem; }
+.panel.timeline { gap: 0.2rem; padding: 0.35rem 0.7rem; outline: none; }
 .controls, .whereabouts { display: flex; align-items: center; gap: 0.2rem 0.5rem; }
 .controls input { flex: 1; min-width: 0; margin: 0; }
 .watch { min-width: 5.2rem; }

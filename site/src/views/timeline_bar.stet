@@ -1,11 +1,13 @@
 // The bar under the map, which goes to any move of the game.
 import icons { Icon }
+import ../session
 import ../timeline
 
 live position = "move {timeline.move} of {timeline.latest}"
 
 pub view TimelineBar() {
-  <section class="panel timeline" aria-label="Timeline">
+  // It takes the focus from a button that goes when it's pressed.
+  <section class="panel timeline" aria-label="Timeline" tabindex="-1">
     <div class="controls">
       <button
         class="small watch"
@@ -20,7 +22,6 @@ pub view TimelineBar() {
       </button>
       <input
         type="range"
-        id="timeline"
         aria-label="Move"
         aria-valuetext={@position}
         min="0"
@@ -33,15 +34,8 @@ pub view TimelineBar() {
     <div class="whereabouts">
       if timeline.is_looking_back {
         <p class="then">"Looking back: {@position}"</p>
-        <button
-          class="small primary"
-          on.click={
-            timeline.back_to_today()
-            Window.focus("timeline")
-          }
-        >
-          "Back to today"
-        </button>
+        <button class="small" on.click={session.play_on()}>"Play on from here"</button>
+        <button class="small primary" on.click={timeline.back_to_today()}>"Back to today"</button>
       } else {
         <p class="note">"Today: {@position}"</p>
       }
