@@ -10,6 +10,7 @@ import ./views/gazette { Gazette }
 import ./views/goals { CommissionPanel }
 import ./views/hand { Hand }
 import ./views/help { Help }
+import ./views/link_to_copy { LinkToCopy }
 import ./views/masthead { Masthead }
 import ./views/my_towns { MyTowns }
 import ./views/new_town { NewTown }
@@ -31,6 +32,7 @@ view Page() {
       match showing {
         :gazette(index) => <Gazette index={index} on.close={dialogs.close()}/>
         :report => <Report on.close={dialogs.close()}/>
+        :link(address) => <LinkToCopy address={address} on.close={dialogs.close()}/>
         :help => <Help on.close={dialogs.close()}/>
         :my_towns => <MyTowns on.close={dialogs.close()}/>
         :new_town => <NewTown on.close={dialogs.close()}/>

@@ -1,6 +1,6 @@
 // Which dialog is open. There's never more than one, apart from a question that it asks.
 
-pub type Dialog = help | new_town | my_towns | gazette(index: Int) | report
+pub type Dialog = help | new_town | my_towns | gazette(index: Int) | report | link(address: Text)
 
 pub var showing: Dialog? = none
 pub live is_news_on_its_way = announce.running

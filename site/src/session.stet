@@ -8,6 +8,7 @@ import ./rules/comparison
 import ./rules/game { Game }
 import ./rules/island { Plot }
 import ./rules/ledger { Ledger }
+import ./sharing
 import ./shelf
 import ./timeline
 import ./words
@@ -21,23 +22,20 @@ live saved_history = shelf.open_game?.history()
 live has_saved_game = @saved_history is not none
 pub live is_unreadable = shelf.open_key is not none and not @has_saved_game
 
-pub live record: Ledger = if @has_saved_game and shelf.open_game is some(saved) {
-  saved
-} else {
-  first_town
-}
+live own_game: Ledger = if @has_saved_game and shelf.open_game is some(saved) { saved } else { first_town }
 
-pub live history: List<Game> = @saved_history else [Game(first_town.number)]
+pub live record: Ledger = sharing.shared_game else @own_game
+pub live history: List<Game> = sharing.shared_game?.history() else @saved_history else [Game(first_town.number)]
 
 // The game as it was at the move that's showing.
 pub live current = @history[timeline.move]
 pub live outcome = comparison.compare(@current)
 
-pub live can_build = not timeline.is_looking_back
+pub live can_build = not timeline.is_looking_back and not sharing.is_shared
 pub live can_undo = @can_build and not @record.moves.is_empty()
 
 task report_unreadable_game {
-  run while @is_unreadable
+  run while @is_unreadable and not sharing.is_shared
   restart on shelf.open_key
 
   toasts.show(
@@ -83,6 +81,11 @@ pub fn play_on() { begin(@record.up_to(timeline.move)) }
 fn begin(take game: Ledger) {
   shelf.catch_up()
   shelf.begin(game)
+  back_to_my_town()
+}
+
+pub fn back_to_my_town() {
+  sharing.leave()
   timeline.back_to_today()
 }
 
@@ -93,7 +96,7 @@ pub fn show_my_towns() {
 
 pub fn open(key: Str) {
   shelf.catch_up()
-  if shelf.open(key) { timeline.back_to_today() } else { toasts.show(changed_elsewhere) }
+  if shelf.open(key) { back_to_my_town() } else { toasts.show(changed_elsewhere) }
 }
 
 // The open game can't be deleted, unless it's unreadable and so isn't the one that shows.
@@ -112,6 +115,7 @@ pub action delete(key: Text, question: Text, detail: Text) {
 
 // Someone who's looking back can go on doing so while another tab plays the same game.
 pub fn follow_other_tab(is_same_game: Bool) {
+  if sharing.is_shared { return }
   if is_same_game and timeline.is_looking_back { dialogs.close() } else { timeline.back_to_today() }
 }
 

@@ -3,6 +3,7 @@ import widgets/dialog
 import ../dialogs
 import ../rules/arrivals { town_name }
 import ../session
+import ../sharing
 import ./goals { Goals }
 import ./two_towns { TwoTowns }
 
@@ -26,6 +27,7 @@ pub view Report(on.close) {
       <TwoTowns outcome={session.outcome}/>
       <div class="row">
         <button on.click={on.close()}>"Back to town"</button>
+        <button on.click={sharing.copy_link()}>"Copy link"</button>
         <button on.click={session.start(session.record.number, session.record.commission)}>
           "Play it again"
         </button>

@@ -1,6 +1,7 @@
 // The bar under the map, which goes to any move of the game.
 import icons { Icon }
 import ../session
+import ../sharing
 import ../timeline
 
 live position = "move {timeline.move} of {timeline.latest}"
@@ -30,14 +31,19 @@ pub view TimelineBar() {
         value={timeline.move}
         on.input={timeline.go_to(value)}
       />
+      <button class="small" on.click={sharing.copy_link()}><Icon name={icons.link}/>"Copy link"</button>
     </div>
     <div class="whereabouts">
       if timeline.is_looking_back {
         <p class="then">"Looking back: {@position}"</p>
-        <button class="small" on.click={session.play_on()}>"Play on from here"</button>
-        <button class="small primary" on.click={timeline.back_to_today()}>"Back to today"</button>
       } else {
         <p class="note">"Today: {@position}"</p>
+      }
+      if not session.can_build {
+        <button class="small" on.click={session.play_on()}>"Play on from here"</button>
+      }
+      if timeline.is_looking_back {
+        <button class="small primary" on.click={timeline.back_to_today()}>"Back to today"</button>
       }
     </div>
   </section>

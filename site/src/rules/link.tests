@@ -1,0 +1,23 @@
+import ../helpers { fountain_town, old_clerks_town, saved_game }
+
+test "a link gives its game back, and gives none if it's cut short anywhere" {
+  text = each(
+    old_clerks_town,
+    saved_game([]),
+    saved_game([0]),
+    saved_game([45]),
+    saved_game(fountain_town),
+  )
+  game = ledger.parse(text) else panic("that isn't a game")
+  whole = write(game)
+  expect read(whole) == game
+  for size in 0..whole.size { expect read(whole.first_bytes(size)) is none }
+}
+
+// Links that people have been sent have to go on working.
+expect read(
+  "eyJudW1iZXIiOjMsImNvbW1pc3Npb24iOiJtYXJrZXRzIiwibW92ZXMiOls0NV0sInBvd2VycyI6ImZ1bGwifQ"
+) == Ledger { number: 3, commission: :markets, moves: [45], powers: :full }
+
+expect read(write(Ledger { ..Ledger(1, :fountains), moves: [54, 54] })) is none
+expect read(codec.base64_url(saved_game(fountain_town + [45]))) is none

@@ -1,0 +1,119 @@
+import codec
+import test_tabs { BrowserTab, css, in_row, open_blank_tab, open_tab, wait }
+import ./helpers {
+  everything_saved, first_term, fountain_town, label_of, look_at, my_towns, old_clerks_town,
+  open_saved_game, play, saved_game, saved_moves, start_town, third_town, town_shown, ward_sizes,
+}
+
+with test_tabs
+
+const refusal = "That link doesn’t hold a game"
+
+fn link_to(moves: [Int]) -> Text { "/#{codec.base64_url(saved_game(moves))}" }
+
+// The address that was copied, without its site.
+fn copied_link(tab: BrowserTab) -> Text {
+  address = tab.copied() else panic("nothing was copied")
+  expect address.starts_with("http")
+  "/#{address.cut_text("/#").1 else panic("the link has no game")}"
+}
+
+// Another browser, whose only game is town 3 with one move.
+fn friends_tab() -> BrowserTab {
+  tab = open_tab("/", browser: "friend")
+  start_town(tab, 3)
+  play(tab, [45])
+  tab
+}
+
+test "a link shows a friend the town, which they can leave or copy" {
+  set_time_limit(120s)
+  mine = open_saved_game(fountain_town)
+  mine.click("Read the final report")
+  mine.click(css("dialog button", text: "Copy link"))
+  address = copied_link(mine)
+  mine.click("Back to town")
+
+  tab = friends_tab()
+  tab.visit(address)
+  expect tab.is_visible("A shared town") and town_shown(tab) == town_shown(mine)
+  expect tab.attribute(css(".got .street"), "aria-label") == "9 parks and 11 fountains"
+  expect my_towns(tab) == [third_town]
+  tab.click("Back to my town")
+  expect tab.is_visible("Upper Fidget") and not tab.is_visible("A shared town")
+  tab.reload()
+  expect tab.is_visible("Upper Fidget") and not tab.is_visible("A shared town")
+
+  tab.visit(address)
+  look_at(tab, 24)
+  tab.click("Play on from here")
+  listed: List<Text> = ["Much Wriggling, town 1 / The Fountain Plot / 24 moves", third_town]
+  expect my_towns(tab) == listed and not tab.is_visible("A shared town")
+  tab.reload()
+  expect tab.is_visible("Today: move 24 of 24") and my_towns(tab) == listed
+}
+
+test "a shared town can be looked through, but not built on or undone, and nothing is saved" {
+  tab = open_saved_game(first_term[..3])
+  saved = everything_saved(tab)
+  tab.visit(link_to(first_term[..each(3, 10)]))
+  town = town_shown(tab)
+  tab.hover(css("#plot-32"))
+  expect tab.count(css(".planned")) == 0 and tab.is_disabled("Undo")
+  play(tab, [32])
+  tab.press("ctrl+z")
+  tab.click("Watch")
+  wait(7s)
+  tab.reload()
+  expect tab.is_visible("A shared town") and town_shown(tab) == town
+  expect everything_saved(tab) == saved
+}
+
+test "a link that's cut short, unreadable or holds a forbidden move leaves me in my own town" {
+  set_time_limit(120s)
+  whole = link_to(fountain_town)
+  address = each(whole.first_bytes(whole.size - 1), link_to([54, 54]), "/#e", "/#%E0%")
+  tab = friends_tab()
+  saved = everything_saved(tab)
+  expect not tab.is_visible(refusal)
+  tab.visit(address)
+  expect tab.is_visible(refusal) and tab.is_visible("Upper Fidget") and tab.address() == "/"
+  expect my_towns(tab) == [third_town] and everything_saved(tab) == saved
+}
+
+test "a link holds the whole game and its clerk, whichever move is showing" {
+  mine = open_blank_tab()
+  mine.store(:local, "game", old_clerks_town)
+  mine.visit("/")
+  look_at(mine, 4)
+  mine.click("Copy link")
+  tab = open_tab(copied_link(mine), browser: "friend")
+  expect ward_sizes(tab) == "2 9 7 9 8" and everything_saved(tab).is_empty()
+  tab.click("Play on from here")
+  tab.reload()
+  expect ward_sizes(tab) == "2 9 7 9 8" and tab.is_enabled("Undo")
+}
+
+test "a link opens at its latest move, and my other tab's play doesn't disturb it" {
+  (tab, other) = (open_saved_game(first_term[..3]), open_tab("/"))
+  look_at(tab, 1)
+  tab.visit(link_to(first_term))
+  expect tab.is_visible("Today: move 10 of 10")
+  look_at(tab, 2)
+  start_town(other, 3)
+  expect tab.is_visible("Looking back: move 2 of 10")
+}
+
+test "starting a town or opening one of mine leaves a shared town" {
+  tab = open_saved_game([45])
+  tab.visit(link_to(first_term))
+  if each(true, false) {
+    start_town(tab, 3)
+  } else {
+    tab.click("My towns")
+    tab.click(in_row("1 move", "Open"))
+  }
+
+  expect not tab.is_visible("A shared town") and tab.address() == "/"
+  expect saved_moves(tab).last() == [45]
+}
