@@ -35,8 +35,8 @@ dialog h2 { font: italic 700 1.45rem var(--font-heading); }
 
 .panel {
   display: grid;
-  gap: 0.6rem;
-  padding: 0.85rem 1rem;
+  gap: 0.4rem;
+  padding: 0.6rem 0.85rem;
   border-radius: 14px;
   background: var(--paper);
   box-shadow: 0 3px 0 rgb(30 80 85 / 0.18);

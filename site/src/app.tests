@@ -1,5 +1,5 @@
 import test_tabs { css, wait }
-import ./helpers { first_term, open_saved_game }
+import ./helpers { first_term, fountain_town, look_at, open_saved_game }
 
 with test_tabs
 
@@ -28,4 +28,59 @@ test "random clicks and keys don't break the page, on either side of an election
   tab = open_saved_game(first_term[..each(0, 9)])
   tab.set_frame_rate(4)
   tab.run_random_steps(80)
+}
+
+test "at 1280 by 650, the verdict, the minutes and the timeline all fit" {
+  set_time_limit(120s)
+  tab = test_tabs.open_blank_tab()
+  tab.store(
+    :local,
+    "game",
+    helpers.saved_game(fountain_town, commission: each("fountains", "fairness")),
+  )
+  tab.resize(1280, 650)
+  tab.visit("/")
+  for move in [0, 7, 10, 25, 40, 60] {
+    look_at(tab, move)
+    for box in tab.bounding_boxes(css(".panel, .board")) { expect box.y + box.height <= 650.0 }
+    expect not tab.overflows_horizontally(css("html"))
+  }
+}
+
+test "the timeline's slider stays where it is while it's moved" {
+  set_time_limit(120s)
+  tab = open_saved_game(fountain_town)
+  for (width, height) in [(1280, 650), (1070, 700), (800, 1000), (360, 740)] {
+    tab.resize(width, height)
+    places = [60, 59, 40, 24, 0].map(move => {
+      look_at(tab, move)
+      tab.bounding_box("Move").y - tab.bounding_box(css("h1")).y
+    })
+
+    expect places.all(place => (place - places[0]).abs() < 2.0)
+  }
+}
+
+test "at 1280 by 650, there's room for five minutes under a full line of tiles" {
+  tab = test_tabs.open_blank_tab()
+  tab.store(
+    :local,
+    "game",
+    helpers.saved_game([19, 11, 12, 18, 20, 27, 28, 5, 10, 17]).replace(":1,", ":19,"),
+  )
+  tab.resize(1280, 650)
+  tab.visit("/")
+  desk = tab.bounding_box(css(".desk"))
+  expect tab.count(css(".desk li")) == 5 and desk.y + desk.height <= 650.0
+}
+
+test "on a small phone, the buttons and My towns stay on the screen" {
+  set_time_limit(120s)
+  tab = open_saved_game(first_term)
+  tab.resize(320, 640)
+  look_at(tab, 3)
+  tab.click("My towns")
+  for box in tab.bounding_boxes(css(".masthead button, .timeline button, dialog, dialog button")) {
+    expect box.x >= 0.0 and box.x + box.width <= 320.0
+  }
 }

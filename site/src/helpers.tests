@@ -23,7 +23,8 @@ pub const fountain_plot: List<Int> = [
 pub const fountain_town: List<Int> = fountain_plot + [40]
 
 // A game from before the clerk could redraw, which leaves the wards with 2, 9, 7, 9 and 8.
-pub const old_clerks_town = `{"number":4403,"commission":"fountains","moves":[80,72,87,79,73,81,71,78,88,63]}`
+pub const old_clerks_town =
+  `{"number":4403,"commission":"fountains","moves":[80,72,87,79,73,81,71,78,88,63]}`
 
 // What the page saved for town 1 before it had an archive, once these moves have been made.
 pub fn saved_game(moves: [Int], commission: Str = "fountains") -> Text {

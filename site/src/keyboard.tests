@@ -22,6 +22,7 @@ test "the help and a new town each have a key" with test_tabs {
   tab = open_tab("/")
   tab.press("?")
   expect tab.texts(css("dialog h2")) == ["How to play"]
+  expect tab.texts(css("dialog ul b")) == ["Look back", "My towns", "Copy link"]
   tab.press("escape")
   tab.press("n")
   expect tab.texts(css("dialog h2")) == ["Found a new town"]

@@ -22,10 +22,16 @@ live saved_history = shelf.open_game?.history()
 live has_saved_game = @saved_history is not none
 pub live is_unreadable = shelf.open_key is not none and not @has_saved_game
 
-live own_game: Ledger = if @has_saved_game and shelf.open_game is some(saved) { saved } else { first_town }
+live own_game: Ledger = if @has_saved_game and shelf.open_game is some(saved) {
+  saved
+} else {
+  first_town
+}
 
 pub live record: Ledger = sharing.shared_game else @own_game
-pub live history: List<Game> = sharing.shared_game?.history() else @saved_history else [Game(first_town.number)]
+
+pub live history: List<Game> =
+  sharing.shared_game?.history() else @saved_history else [Game(first_town.number)]
 
 // The game as it was at the move that's showing.
 pub live current = @history[timeline.move]
@@ -107,9 +113,15 @@ pub action delete(key: Text, question: Text, detail: Text) {
   skip if running
 
   seen = copy shelf.kept.games.get(key)
-  if not await dialog.confirm(question, detail: detail, accept: "Delete", is_destructive: true) { return }
+  if not await dialog.confirm(question, detail: detail, accept: "Delete", is_destructive: true) {
+    return
+  }
+
   shelf.catch_up()
-  if shelf.kept.games.get(key) != seen or not can_delete(key) { return toasts.show(changed_elsewhere) }
+  if shelf.kept.games.get(key) != seen or not can_delete(key) {
+    return toasts.show(changed_elsewhere)
+  }
+
   shelf.delete(key)
 }
 

@@ -1,6 +1,7 @@
 // The tile that's to be placed now, and those that follow it.
 import ../dialogs
-import ../rules/town { Household }
+import ../rules/town { Household, Tile }
+import ../rules/wards { Ward }
 import ../rules/wishes { Wish }
 import ../session
 import ../words
@@ -68,17 +69,27 @@ view Queue() {
     </h3>
     <ol>
       for at, tile in @tiles key at {
+        // The buildings come first, and the first order is the one in hand.
+        ward = session.current.orders.get(at + 1)?.ward
         <li
           id="in-line-{at}"
-          data-tip={words.tile(tile)}
+          class.order={ward is not none}
+          data-tip={describe(tile, ward)}
           tabindex={if at == min(@tab_stop, @last) { 0 } else { -1 }}
           on.focus={@tab_stop = at}
           on.keydown.left={Window.focus("in-line-{max(at - 1, 0)}")}
           on.keydown.right={Window.focus("in-line-{min(at + 1, @last)}")}
         >
-          <TileIcon tile={tile}/><span class="sr-only">{words.tile(tile)}</span>
+          <TileIcon tile={tile}/><span class="sr-only">{describe(tile, ward)}</span>
+          if ward is some(site) {
+            <span class="site ward-{site.name}" aria-hidden="true">{site.title}</span>
+          }
         </li>
       }
     </ol>
   </div>
+}
+
+fn describe(tile: Tile, ward: Ward?) -> Text {
+  if ward is some(site) { "{words.tile(tile)} for {site.title}" } else { words.tile(tile) }
 }

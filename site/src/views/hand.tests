@@ -1,5 +1,5 @@
 import test_tabs { css, open_tab, role, wait }
-import ../helpers { first_term, label_of, play, read_the_news }
+import ../helpers { first_term, label_of, open_saved_game, play, read_the_news }
 
 with test_tabs
 
@@ -21,13 +21,20 @@ test "the winners' buildings come next, and each has to go in its own ward" {
   play(tab, first_term)
   read_the_news(tab)
   expect tab.is_visible("Adder’s park") and tab.is_visible("Build it in Adder")
-  expect tab.texts(css(".queue .sr-only"))[..4] == ["A fountain", "A park", "A market", "A park"]
+  expect tab.texts(css(".queue .sr-only"))[..4] == [
+    "A fountain for Bootlace",
+    "A park for Conger",
+    "A market for Dachshund",
+    "A park for Earthworm",
+  ]
+  expect tab.texts(css(".queue .site")) == ["Bootlace", "Conger", "Dachshund", "Earthworm"]
   expect tab.count(css(".peg.open")) == 17
 
   play(tab, [90])
   expect tab.is_visible("Adder voted for this building, so it goes in Adder.")
   play(tab, [32])
   expect label_of(tab, 32).starts_with("A park")
+  expect tab.texts(css(".queue .site")) == ["Conger", "Dachshund", "Earthworm"]
   expect label_of(tab, 31).starts_with("The Larkins, 3 people for parks and a lodger")
   expect tab.texts(css("#lot-31 .house")) == ["4"] and tab.count(css(".lots .heart")) == 2
 }
@@ -40,4 +47,15 @@ test "the keyboard can ask who's next in line, as a pointer can, with one stop o
   expect tab.texts(role(:tooltip)) == ["The Pintos, 4 people for markets"]
   tab.press("tab")
   expect tab.is_focused(css("#plot-45"))
+}
+
+test "the 14 tiles that follow an election are large enough to read, and don't overlap" {
+  set_time_limit(120s)
+  tab = open_saved_game(first_term)
+  for (width, height) in [(1280, 650), (360, 740)] {
+    tab.resize(width, height)
+    boxes = tab.bounding_boxes(css(".queue li"))
+    expect boxes.size == 14 and boxes.all(box => box.width >= 28.0)
+    for at, box in boxes { expect not boxes[..at].any(other => other.overlaps(box)) }
+  }
 }

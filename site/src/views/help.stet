@@ -37,9 +37,26 @@ pub view Help(on.close) {
       <p>
         "A ward that’s won by one vote builds as much as a ward that’s won by twenty. So crowd the majority into one or two, and win the rest by a whisker."
       </p>
+      <h3>"The archive"</h3>
+      <ul>
+        <li>
+          <b>"Look back "</b>
+          "at any move with the timeline under the map, or press Watch. “Play on from here” starts a new game from the move that’s showing, and keeps the original."
+        </li>
+        <li>
+          <b>"My towns "</b>
+          "keeps each game that has a move, in this browser, until you delete it. Open any to continue it."
+        </li>
+        <li>
+          <b>"Copy link "</b>
+          "gives an address that holds the whole game. A friend can look through it and play on from it, and yours stays as it is."
+        </li>
+      </ul>
       <details>
         <summary>"Keys"</summary>
-        <p>"Tab to the island, move with the arrow keys, and build with Enter."</p>
+        <p>
+          "Tab to the island, move with the arrow keys, and build with Enter. The arrow keys move along the timeline too."
+        </p>
         <shortcuts.Sheet commands={keyboard.commands}/>
       </details>
       <button class="primary" on.click={on.close()}>"Back to town"</button>

@@ -27,3 +27,5 @@ h1 {
   .masthead { grid-template-columns: 1fr auto; column-gap: 0; }
   .calendar { order: 1; grid-column: 1 / -1; }
 }
+
+@media (max-width: 22rem) { h1 { font-size: 0.95rem; } }

@@ -2,5 +2,6 @@
 .stack, h2 { outline: none; }
 .stack { grid-template-columns: minmax(0, 1fr); }
 .stack :global(:is(td, th)) { background: var(--paper); }
+.games { max-height: max(12rem, 100dvh - 17rem); overflow-y: auto; }
 .actions { display: flex; align-items: center; gap: 0.4rem; }
 .primary { justify-self: end; align-self: end; }

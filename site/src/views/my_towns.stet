@@ -35,13 +35,14 @@ pub view MyTowns(on.close) {
       <data_table.Table
         table={@towns}
         label="Saved games"
+        class="games"
         empty="Your town will be here from its first move."
       >
         view cell(row, field) {
           match field {
             "town" => <strong>{row.town}</strong>
             "actions" => <Actions row={row}/>
-            else => <span class="fact">{@towns.cell_text(row, field)}</span>
+            else => "{@towns.cell_text(row, field)}"
           }
         }
       </data_table.Table>
@@ -59,7 +60,7 @@ view Actions(row: Listing) {
     if session.can_delete(row.id) {
       <button class="small ghost danger" on.click={ask_to_delete(row)}>"Delete"</button>
     } else {
-      <span class="badge">"Current"</span>
+      <span class="badge success">"Current"</span>
     }
   </div>
 }

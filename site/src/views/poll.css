@@ -1,12 +1,13 @@
 .penciled { outline: 2px dashed #b9a886; outline-offset: -6px; }
 
+.panel.poll { gap: 0.25rem; }
 ol { display: grid; gap: 0.1rem; }
-li { --icon-size: 1.8rem; display: grid; grid-template-columns: 6.6rem 1fr auto; align-items: center; gap: 0.4rem; }
+li { --icon-size: 1.45rem; display: grid; grid-template-columns: 6.6rem 1fr auto; align-items: center; gap: 0.4rem; }
 
 .name {
   display: flex;
   justify-content: space-between;
-  padding: 0.1rem 0.5rem;
+  padding: 0 0.5rem;
   border: 1.5px solid var(--ward-ink);
   border-radius: 1rem;
   background: var(--ward);

@@ -8,3 +8,15 @@ button { white-space: nowrap; }
 .whereabouts { flex-wrap: wrap; min-height: 1.75rem; }
 .whereabouts p { flex: 1 0 auto; font-variant-numeric: tabular-nums; }
 .then { color: var(--primary-text); font-weight: 700; }
+
+/* A finger needs the whole width to pick one move out of sixty. */
+@media (max-width: 40rem) {
+  .controls { flex-wrap: wrap; justify-content: space-between; }
+  .controls input { order: -1; flex-basis: 100%; }
+}
+
+/* Between two columns of a small screen, the buttons need a line of their own. */
+@media (min-width: 66.01rem) and (max-width: 74rem) {
+  .whereabouts { min-height: 3.3rem; align-content: start; }
+  .whereabouts p { flex-basis: 100%; }
+}

@@ -31,7 +31,9 @@ pub view TimelineBar() {
         value={timeline.move}
         on.input={timeline.go_to(value)}
       />
-      <button class="small" on.click={sharing.copy_link()}><Icon name={icons.link}/>"Copy link"</button>
+      <button class="small" on.click={sharing.copy_link()}>
+        <Icon name={icons.link}/>"Copy link"
+      </button>
     </div>
     <div class="whereabouts">
       if timeline.is_looking_back {
