@@ -4,6 +4,7 @@ import widgets/tooltips
 import ./dialogs
 import ./keyboard
 import ./session
+import ./shelf
 import ./views/board { Board }
 import ./views/desk { Desk }
 import ./views/gazette { Gazette }
@@ -19,6 +20,11 @@ import ./views/poll { Poll }
 import ./views/report { Report }
 import ./views/timeline_bar { TimelineBar }
 import ./views/two_towns { TwoTowns }
+
+// Only the shelf writes to the browser's storage, and it deletes a game only once the player
+// agrees.
+claim never uses Storage.set except [shelf.save]
+claim before shelf.delete(_) { dialog.confirm returned true }
 
 view Page() {
   <div class="page light" on.keydown={keyboard.press(event)}>

@@ -91,6 +91,8 @@ fn begin(take game: Ledger) {
 }
 
 pub fn back_to_my_town() {
+  claim never uses Storage.set
+
   sharing.leave()
   timeline.back_to_today()
 }

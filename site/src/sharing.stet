@@ -19,6 +19,8 @@ task follow_address {
 }
 
 fn arrive() {
+  claim never uses Storage.set
+
   timeline.back_to_today()
   if @is_shared or router.fragment().is_empty() { return }
   toasts.show("That link doesn’t hold a game", kind: :warning, duration: 0s)

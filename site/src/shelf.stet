@@ -26,6 +26,8 @@ pub live is_saved = @kept.unsaved.is_empty() and @kept.bookmark == @shelf.bookma
 // A tab that was asleep has missed what the others saved, so this comes before any change. It
 // returns whether the open game is no longer as it was.
 pub fn catch_up() -> ignorable Bool {
+  claim never uses Storage.set
+
   before = copy (@open_key, @open_game)
   @shelf = caught_up(@shelf)
   has_moved_on = (@open_key, @open_game) != before

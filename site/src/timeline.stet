@@ -13,6 +13,8 @@ pub live is_looking_back = @move < @latest
 pub live is_watching = run_forward.running
 
 pub fn go_to(chosen: Int) {
+  claim never uses Storage.set
+
   pause()
   show(chosen)
   dialogs.close()
@@ -22,10 +24,14 @@ pub fn back_to_today() { go_to(@latest) }
 
 // Goes to the move that brought an election. They're counted from zero.
 pub fn go_to_election(index: Int) {
+  claim never uses Storage.set
+
   go_to(session.history.find_where(played => played.elections.size > index) else return)
 }
 
 pub fn watch() {
+  claim never uses Storage.set
+
   go_to(if @is_looking_back { @move } else { 0 })
   run_forward()
 }
@@ -42,5 +48,7 @@ action run_forward() {
 }
 
 fn show(chosen: Int) {
+  claim never uses Storage.set
+
   @earlier = if chosen < @latest { chosen } else { none }
 }

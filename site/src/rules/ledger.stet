@@ -24,20 +24,46 @@ pub fn Ledger.new(number: TownNumber, commission: Commission) -> Ledger {
 // The same game, as it was after this many moves.
 pub fn Ledger.up_to(self, move: Int) -> Ledger {
   require 0 <= move <= @moves.size
+  claim result.number == @number and result.commission == @commission and result.powers == @powers
+  claim result.moves == @moves[..move]
 
   Ledger { ..self, moves: @moves[..move] }
 }
 
+// What comes of playing these moves one after another, or none if one of them is refused.
+spec fn played_out(start: Game, moves: [Plot]) -> Game? {
+  last = moves.last() else return start
+  after(try played_out(start, moves[..moves.size - 1]), last)
+}
+
 // The game before its first move, and after each. Returns none if one of the moves isn't allowed.
 pub fn Ledger.history(self) -> List<Game>? {
+  spec start = Game(@number, powers: @powers)
+  claim match result {
+    some(games) => games.size == @moves.size + 1 and every move in 0..games.size {
+      played_out(start, @moves[..move]) == games[move]
+    }
+    none => any move in 0..=@moves.size { played_out(start, @moves[..move]) is none }
+  }
+
   var played = Game(@number, powers: @powers)
   var games: List<Game> = [played]
-  for plot in @moves {
-    played.play(plot) catch _ { return none }
+  for at, plot in @moves {
+    invariant games.size == at + 1 and identical(played_out(start, @moves[..at]), some(played))
+    invariant every move in 0..games.size { played_out(start, @moves[..move]) == games[move] }
+
+    prove @moves[..at + 1][..at] == @moves[..at] and @moves[..at + 1][at] == plot
+    prove identical(played_out(start, @moves[..at + 1]), after(played, plot))
+    played = try after(played, plot)
     games.push(played)
   }
 
   games
+}
+
+fn after(take played: Game, plot: Plot) -> Game? {
+  played.play(plot) catch _ { return none }
+  played
 }
 
 // Returns none if one of the moves isn't allowed.
