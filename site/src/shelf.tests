@@ -1,0 +1,94 @@
+import random
+import test_tabs { BrowserTab, css, open_blank_tab, open_tab }
+import ./helpers { everything_saved, fountain_town, look_at, play, saved_game, start_town }
+import ./rules/entry { Entry }
+import ./rules/ledger
+
+with test_tabs
+
+fn games_in(tab: BrowserTab) -> Map<Text, List<Plot>> {
+  found =
+    everything_saved(tab).filter_map(((key, text)) => (key, (try ledger.parse(try text)).moves))
+  Map.of(found, pair => pair)
+}
+
+// A test can't put a tab to sleep, so these are in two browsers, and one's storage is carried over.
+fn carry_over(from: BrowserTab, to: BrowserTab, is_heard: Bool) {
+  keys = from.stored_keys(:local) + to.stored_keys(:local)
+  for key in Set.of(keys) {
+    to.store(:local, key, from.stored(:local, key), is_heard: is_heard)
+  }
+}
+
+type Deed = build | undo | start | play_on | open
+
+test "two tabs that sleep by turns lose no move but the one that's undone" {
+  set_time_limit(240s)
+  var rng = random.new(each(1, 2)), moves_made = 0
+  tabs = [open_tab("/", browser: "one"), open_tab("/", browser: "other")]
+  for tab in tabs { tab.set_frame_rate(4) }
+  for _ in 0..50 {
+    turn = rng.below(2)
+    (tab, other) = (tabs[turn], tabs[1 - turn])
+    (before, shown) = (games_in(tab), tab.count(css(".turn.past")))
+    deed = Deed.all[max(rng.below(8) - 3, 0)]
+    match deed {
+      :build => if shown < 9 { play(tab, [rng.below(91)]) }
+      :undo => if shown > 0 { tab.click("Undo") }
+      :start => start_town(tab, 1)
+      :play_on => if shown > 0 {
+        look_at(tab, rng.below(shown))
+        tab.click("Play on from here")
+      }
+      :open => if not before.is_empty() {
+        tab.click("My towns")
+        tab.click(
+          css(".my-towns tbody tr:nth-child({1 + rng.below(before.size)}) button", text: "Open")
+        )
+      }
+    }
+
+    after = games_in(tab)
+    for key, moves in before {
+      now = after.get(key) else []
+      if now == moves { continue }
+      expect moves.size == shown
+      if deed == :undo {
+        expect now == moves[..shown - 1]
+      } else {
+        expect deed == :build and now[..now.size - 1] == moves
+        moves_made += 1
+      }
+    }
+
+    carry_over(tab, other, is_heard: rng.below(2) == 0)
+  }
+
+  expect moves_made >= 5
+}
+
+test "200 finished games are all kept and listed, and the open one can be played" {
+  set_time_limit(240s)
+  finished = ledger.parse(saved_game(fountain_town)) else panic("that isn't a game")
+  tab = open_blank_tab()
+  for number in 1..=200 {
+    tab.store(:local, "game/{number}", Entry(finished, number).text())
+  }
+
+  tab.visit("/")
+  tab.click("Undo")
+  tab.click("My towns")
+  expect tab.is_visible("1–25 of 200") and tab.texts(css(".my-towns td"))[2] == "59 moves"
+  tab.click(css(".my-towns nav button", text: "8"))
+  expect tab.is_visible("176–200 of 200") and tab.count(css("td", text: "3 rosettes")) == 25
+}
+
+test "a game that was taken on trust is reported if it turns out to break the rules" {
+  broken = Entry(Ledger { ..Ledger(1, :markets), moves: [45, 45] }, 1).text()
+  tab = open_blank_tab()
+  tab.store(:local, "game/broken", broken)
+  tab.visit("/")
+  expect tab.is_visible("Your saved game couldn’t be read, so this is a new one.")
+  play(tab, [44])
+  expect tab.is_visible("Today: move 1 of 1") and tab.stored(:local, "game/broken") == broken
+}
