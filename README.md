@@ -37,7 +37,7 @@ These must always hold:
 - "The town they wanted" shares out as many buildings as have been won, in proportion to today's residents.
 - Moving the timeline by hand pauses Watch. A link holds the whole game, whichever move is showing.
 - "Play it again" begins a new game, so it has today's clerk.
-- A browser's tabs all have the same game open. One that has fallen behind catches up, in place of building, undoing or deleting in a game that has changed.
+- Each tab stays in its own game, until that's deleted. A reload shows the one that was last opened in any tab. A tab that has fallen behind catches up, in place of building, undoing or deleting in a game that has changed.
 - Moves that the browser won't save are kept in the tab, and saved with the next change that finds room. If another tab has changed that game meanwhile, both versions are kept.
 
 ## The rules that it keeps

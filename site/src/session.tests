@@ -152,7 +152,7 @@ test "when another tab plays on from moves that this one couldn't save, both gam
   expect saved_moves(tab).last() == [45, 46] and saved_moves(tab)[0][..2] == [45, 44]
 }
 
-test "a tab can go on looking back while another plays, until that one leaves the game" {
+test "a tab can go on looking back while another plays, and stays in its game when that one leaves" {
   (one, other) = (open_saved_game(first_term[..3]), open_tab("/"))
   helpers.look_at(other, 2)
   play(one, [45])
@@ -163,5 +163,7 @@ test "a tab can go on looking back while another plays, until that one leaves th
   helpers.look_at(other, 1)
   start_town(one, 77)
   play(one, [45, 44])
+  expect other.is_visible("Looking back: move 1 of 3") and other.is_visible("Much Wriggling")
+  other.reload()
   expect other.is_visible("Today: move 2 of 2") and other.is_visible("Nether Dither")
 }

@@ -13,15 +13,18 @@ const first_key = "game"
 const bookmark_key = "game.open"
 
 // An archive, with the texts that the browser held when it was last compared with them.
-data Shelf { kept: Archive = Archive(), texts: Map<Text, Text> = Map(), bookmark: Text? = none }
+data Shelf { kept: Archive, texts: Map<Text, Text> = Map() }
 
-var shelf = caught_up(Shelf {})
+// The bookmark is read only as the page loads. If a tab followed the others from game to game, a
+// click that was meant for one could land in another.
+var shelf = caught_up(Shelf { kept: Archive(Storage.get(:local, bookmark_key)) })
+var is_bookmark_saved = true
 live other_tabs = storage.watch(first_key, on.outside_change: catch_up())
 
 pub live kept = @shelf.kept
 pub live open_key = @kept.open_key()
 pub live open_game = if @open_key is some(key) { @kept.ledger_of(key) } else { none }
-pub live is_saved = @kept.unsaved.is_empty() and @kept.bookmark == @shelf.bookmark
+pub live is_saved = @kept.unsaved.is_empty() and @is_bookmark_saved
 
 // A tab that was asleep has missed what the others saved, so this comes before any change. It
 // returns whether the open game is no longer as it was.
@@ -40,6 +43,7 @@ pub fn catch_up() -> ignorable Bool {
 
 pub fn begin(game: Ledger) {
   @shelf.kept.begin(new_key(), game)
+  @is_bookmark_saved = false
   save()
 }
 
@@ -57,6 +61,7 @@ pub fn undo() {
 pub fn open(key: Str) -> Bool {
   if @kept.ledger_of(key) is none { return false }
   @shelf.kept.open(key)
+  @is_bookmark_saved = false
   save()
   true
 }
@@ -81,9 +86,8 @@ fn caught_up(take known: Shelf) -> Shelf {
     if not texts.has(key) { known.kept.take_in(key, none, new_key()) }
   }
 
-  bookmark = Storage.get(:local, bookmark_key)
-  if bookmark != known.bookmark { known.kept.follow(bookmark) }
-  Shelf { kept: known.kept, texts, bookmark }
+  known.kept.stay()
+  Shelf { kept: known.kept, texts }
 }
 
 fn read(text: Str) -> Kept { :game(entry.parse(text) else return :unreadable) }
@@ -109,12 +113,11 @@ fn write_games() {
   }
 }
 
-// Neither a reload nor another tab is sent to a game that isn't there yet.
+// A reload isn't sent to a game that's yet to be saved.
 fn move_bookmark() {
-  key = copy @kept.bookmark else return
-  if key != @shelf.bookmark and @shelf.texts.has(key) and Storage.set(:local, bookmark_key, key) {
-    @shelf.bookmark = key
-  }
+  if @is_bookmark_saved { return }
+  key = copy @open_key else return
+  @is_bookmark_saved = @shelf.texts.has(key) and Storage.set(:local, bookmark_key, key)
 }
 
 // Returns whether any were removed.

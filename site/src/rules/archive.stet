@@ -9,7 +9,7 @@ pub type Archive {
   // Each is under the key that the browser saves it by.
   pub readonly games: Map<Text, Kept> = Map(),
   // The key of the game that was last opened.
-  pub readonly bookmark: Text? = none,
+  bookmark: Text?,
   // The keys whose games have changed or gone since the browser last saved them.
   pub readonly unsaved: Set<Text> = Set(),
 }
@@ -42,7 +42,7 @@ spec fn notes_each_change(before: Archive, after: Archive) -> Bool {
   }
 }
 
-pub fn Archive.new() -> Archive { Archive {} }
+pub fn Archive.new(bookmark: Text? = none) -> Archive { Archive { bookmark } }
 
 // It's none if the game is missing or unreadable.
 pub fn Archive.ledger_of(self, key: Str) -> Ledger? {
@@ -136,8 +136,12 @@ pub fn Archive.take_in(edit self, key: Str, found: Kept?, spare: Str) {
   @mark_saved(key)
 }
 
-// Opens the game that another tab has. That tab has seen to the one that it left.
-pub fn Archive.follow(edit self, key: Text?) { @bookmark = key }
+// Keeps the open game open, whichever is changed next.
+pub fn Archive.stay(edit self) {
+  claim @games == old @games and @unsaved == old @unsaved
+
+  @bookmark = @open_key()
+}
 
 pub fn Archive.mark_saved(edit self, key: Str) { _ = @unsaved.swap_remove(key) }
 

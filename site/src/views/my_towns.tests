@@ -88,19 +88,22 @@ test "a tab that slept while another played and started a town loses neither gam
   asleep = test_tabs.open_blank_tab(browser: "asleep")
   asleep.store(:local, "game", saved_game(fountain_town[..12]))
   asleep.visit("/")
-  for (key, text) in everything_saved(awake) { asleep.store(:local, key, text, is_heard: false) }
-  if each(true, false) { asleep.click("Vacant plot 91, in Conger") }
+  expect helpers.label_of(asleep, 90) == "Vacant plot 91, in Conger"
+
+  // A tab that wakes may hear what it missed just before it gets the click.
+  (is_heard, is_clicked) = each((false, true), (true, true), (false, false))
+  for (key, text) in everything_saved(awake) { asleep.store(:local, key, text, is_heard: is_heard) }
+  if is_clicked { play(asleep, [90]) }
   expect everything_saved(asleep) == everything_saved(awake)
   expect my_towns(asleep) == [third_town, "Much Wriggling, town 1 / The Fountain Plot / 13 moves"]
 }
 
-test "a game isn't deleted if another tab has played or opened it since the question was asked" {
+test "a game isn't deleted if another tab has played it since the question was asked" {
   tab = open_saved_game([45])
   start_town(tab, 3)
   play(tab, [45])
   choose(tab, "Much Wriggling, town 1", "Delete")
-  (key, text) = each(("game", saved_game([45, 44])), ("game.open", "game"))
-  tab.store(:local, key, text, is_heard: each(true, false))
+  tab.store(:local, "game", saved_game([45, 44]), is_heard: each(true, false))
   answer(tab, "Delete")
   expect saved_moves(tab).size == 2
   expect tab.is_visible("Another tab has just used that game, so nothing was done.")
@@ -113,4 +116,14 @@ test "a game that another tab has deleted can't be opened" {
   tab.store(:local, "game", none, is_heard: false)
   tab.click(in_row("Much Wriggling, town 1", "Open"))
   expect tab.texts(css(".my-towns td strong")) == ["Upper Fidget, town 3"]
+}
+
+test "a tab whose game is deleted in another goes to the latest, and doesn't bring it back" {
+  tab = open_saved_game([45])
+  start_town(tab, 3)
+  play(tab, [45, 44])
+  open = tab.stored(:local, "game.open") else panic("no game is open")
+  tab.store(:local, open, none, is_heard: false)
+  play(tab, [46])
+  expect tab.is_visible("Much Wriggling") and saved_moves(tab) == [[45]]
 }
