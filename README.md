@@ -38,6 +38,7 @@ These must always hold:
 - Moving the timeline by hand pauses Watch. A link holds the whole game, whichever move is showing.
 - "Play it again" begins a new game, so it has today's clerk.
 - Each tab stays in its own game, until that's deleted. A reload shows the one that was last opened in any tab. A tab that has fallen behind catches up, in place of building, undoing or deleting in a game that has changed.
+- The archive has no limit but the browser's room, which is about 5 MB, or some 7,000 finished games. A new player's first town is listed from its first move.
 - Moves that the browser won't save are kept in the tab, and saved with the next change that finds room. If another tab has changed that game meanwhile, both versions are kept.
 
 ## The rules that it keeps
@@ -58,15 +59,21 @@ These are proved, for calls that don't panic. The files are in site/src/rules.
 | A move places one tile. | It's allowed just when there's a tile in hand and the plot is vacant, and for a building, in its own ward unless that's full. It fills no other plot, and uses up one turn or that building's own order. A refused move changes nothing (game.stet). |
 | A game can always be finished. | There's always somewhere to put the tile in hand. It ends only after forty turns, with as many of each building standing as were won (game.stet). |
 | The two towns can be fairly compared. | The town got is the elections' winners, or before the first, those of a vote today. The town wanted shares out as many buildings by the wishes of today's residents. No share is off by a whole building, and moving one between wishes would come no closer (comparison.stet). |
+| Any move shows the town that it gave. | The game that's kept for each move is what comes of playing the moves up to it, in that town and with that clerk. A list of moves is refused only if one of them is. A copy has the same town, commission and clerk, and just the moves up to the chosen one (ledger.stet). |
+| A link holds its game. | Any game that could be played reads back from its link, clerk included, and no link gives a game with a forbidden move (link.stet). |
+| The archive loses nothing. | Building adds one move to a game, and Undo takes off its last. Neither of those, nor starting, opening or deleting a game, changes any other that has a move or is unreadable, and each marks all that it changed for saving. Taking in another tab's save keeps this tab's unsaved version too (archive.stet). |
+| Looking changes nothing that's saved. | Going to a move, watching, arriving by a link, leaving one and catching up with another tab never write to the browser's storage. One function does all the writing, and Delete waits for a yes (timeline.stet, sharing.stet, session.stet, shelf.stet and app.stet, in site/src). |
 
 These are only tested:
 
 - Which plots are neighbors, which the proofs take as given.
 - That nothing panics. The tests start all 9,999 towns, and play some hundreds of whole games.
 - The houses that the clerk reaches across empty land, which improvement he picks, how much empty land goes with it, when he redraws, and how close the wards end up.
-- Who arrives, the line of tiles to come, the goals, and saving.
+- Who arrives, the line of tiles to come, and the goals.
+- Reading and writing the browser's storage, noticing another tab's changes, and the order and rosettes in My towns. A browser has no lock, so two tabs that change one game within a few milliseconds could lose a move.
+- That the page shows and copies the chosen move, that building and Undo are off at an earlier move and in a shared town, and that a link that's cut short is refused.
 - That each commission's three rosettes can be won in one game. The tests show it for town 1 alone. A trial search won all three in 84 of 90 commissions, in 30 towns, and two in the rest.
-- Everything that the page shows. Page tests read back the poll, the newspaper, the two towns and the final report, and count the houses on the map at each election of a whole game.
+- Everything that the page shows. Page tests read back the poll, the newspaper, the two towns and the final report, count the houses on the map at each election of a whole game, and compare each of its moves, looked back at, with what it showed when it was played. What's shown if the browser won't copy a link was only tried by hand.
 
 ### How close to equal?
 
@@ -88,10 +95,13 @@ The owner has settled that a gap of five is close enough, that a rare wider one 
 | rules/ | The game, with no vars or views. survey.stet proposes boundaries, and clerk.stet decides. |
 | rules/lemmas/ | Parts of the proofs, which never run. |
 | drawing/ | The geometry of the island, and of the wards' moving outlines. |
-| session.stet, aim.stet, dialogs.stet, keyboard.stet | The page's state, and the ways to change it. |
+| session.stet, timeline.stet, sharing.stet, aim.stet, dialogs.stet, keyboard.stet | The page's state, and the ways to change it. |
+| shelf.stet | Keeps the archive in the browser. |
 | words.stet, remarks.stet, news.stet | What the page, the clerk and the newspaper say. |
 | views/ | Each part of the page, with its styles and tests beside it. |
 
-A saved game is only its list of moves, which is replayed. So a change to the arrivals or the clerk would change saved games, which ledger.tests watches for. A game that was begun before the clerk could redraw keeps to handovers, and its wards can end up far from equal. If a saved game can't be read or replayed, the player is told, and gets a new town.
+A game is saved as its list of moves, which is replayed. So a change to the arrivals or the clerk would change saved games and links, which ledger.tests watches for. A game that was begun before the clerk could redraw keeps to handovers, and its wards can end up far from equal. If the game that was last opened can't be read or replayed, the player is told, and gets a new town beside it.
 
-The page uses Stet's look, icons, dialogs, toasts, tooltips and shortcuts, and extra/data_table for the election returns. It leaves out extra/undo, since dropping the last saved move is enough, and still works after a reload. The poll is a bar chart, so it doesn't use extra/data_table.
+Each game has a key of its own in the browser, and the one from before the archive is still under "game". A finished game's rosettes are saved with it, under a checksum, so that My towns needn't replay anything. A change to the goals would have to change that checksum too (entry.stet). In Chromium, with 200 finished games, loading took about 290 ms and a late move 40 ms, against 230 and 30 before the archive. The list opened in 160 ms, and in 180 with 5,000 games.
+
+The page uses Stet's look, icons, dialogs, toasts, tooltips and shortcuts, and extra/data_table for the election returns and My towns. It leaves out extra/undo, since dropping the last saved move is enough, and still works after a reload. The poll is a bar chart, so it doesn't use extra/data_table. The timeline is the browser's own slider, since it has one thumb. The archive doesn't use `storage.records`, which can't check a record's newest version as it saves.
