@@ -38,7 +38,7 @@ These must always hold:
 - Moving the timeline by hand pauses Watch. A link holds the whole game, whichever move is showing.
 - "Play it again" begins a new game, so it has today's clerk.
 - Each tab stays in its own game, until that's deleted. A reload shows the one that was last opened in any tab. A tab that has fallen behind catches up, in place of building, undoing or deleting in a game that has changed.
-- The archive has no limit but the browser's room, which is about 5 MB, or some 7,000 finished games. A new player's first town is listed from its first move.
+- The archive has no limit but the browser's room, which is about 5 MB, or thousands of games. A new player's first town is listed from its first move.
 - Moves that the browser won't save are kept in the tab, and saved with the next change that finds room. If another tab has changed that game meanwhile, both versions are kept.
 
 ## The rules that it keeps

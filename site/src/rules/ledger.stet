@@ -40,9 +40,8 @@ spec fn played_out(start: Game, moves: [Plot]) -> Game? {
 pub fn Ledger.history(self) -> List<Game>? {
   spec start = Game(@number, powers: @powers)
   claim match result {
-    some(games) => games.size == @moves.size + 1 and every move in 0..games.size {
-      played_out(start, @moves[..move]) == games[move]
-    }
+    some(games) => games.size == @moves.size + 1
+      and every move in 0..games.size { played_out(start, @moves[..move]) == games[move] }
     none => any move in 0..=@moves.size { played_out(start, @moves[..move]) is none }
   }
 
@@ -50,10 +49,10 @@ pub fn Ledger.history(self) -> List<Game>? {
   var games: List<Game> = [played]
   for at, plot in @moves {
     invariant games.size == at + 1 and identical(played_out(start, @moves[..at]), some(played))
+
+    // Going on never disturbs the games that have been kept.
     invariant every move in 0..games.size { played_out(start, @moves[..move]) == games[move] }
 
-    prove @moves[..at + 1][..at] == @moves[..at] and @moves[..at + 1][at] == plot
-    prove identical(played_out(start, @moves[..at + 1]), after(played, plot))
     played = try after(played, plot)
     games.push(played)
   }

@@ -17,6 +17,8 @@ pub fn read(fragment: Str) -> Ledger? {
 // A link gives back the same town, commission, clerk and moves.
 pub proof fn a_link_holds_its_game(game: Ledger) {
   claim if write(game) returns fragment {
-    if game.replay() returns some(_) { if read(fragment) returns found { found == game } }
+    if game.replay() returns some(_) {
+      if read(fragment) returns found { found == game }
+    }
   }
 }
