@@ -12,10 +12,16 @@ It's a page of HTML and SVG, written in Stet. Stet's pages are experimental, and
 
 - **Each turn, place a household** of one to four people, who want parks, markets or fountains. Point at a plot to see what the clerk would do and how the wards would then vote, and click to build. With a finger, tap once to try and again to build. The arrow keys and Enter work too.
 - **Every ten turns, each ward votes** for a building, which you place in that ward. A game has four elections.
+- **A tie is settled at the hall.** Of the ward's households that want one of the tied buildings, the one nearest its hall chooses, whatever its size. Distance is the fewest steps from plot to plot, across any ward's land, built on or not. Among equally near households, the lowest-numbered plot chooses. While the poll or a preview is tied, that house has a star on the map, and the newspaper names the household that chose.
 - **A household next door to its wish is pleased,** and takes in one lodger, who votes the same way.
 - **Your commission** has three goals, worth a rosette each. New town offers three commissions, and the same town number always brings the same households.
 
 Any move can be undone, and there's no redo. A goal that's met is only "On course" until the town is finished.
+
+These must always hold:
+
+- A wish with more votes than either of the others wins its ward, and a tie goes to one of the tied wishes.
+- The winners in the preview of a tenth household are the winners that the election then gives.
 
 ### The archive
 
@@ -25,18 +31,18 @@ Any move can be undone, and there's no redo. A goal that's met is only "On cours
 
 These must always hold:
 
-- A move that's looked back at, copied or opened by link shows exactly the town that playing those moves gave. So a game keeps the clerk that it was begun with.
+- A move that's looked back at, copied or opened by link shows exactly the town that playing those moves gave. So a game keeps the clerk and the rule for ties that it was begun with.
 - Looking back, watching and opening links never change a saved game.
 - No game loses a move or disappears unless the player undoes or deletes it, even with two tabs open.
 
 ### Where the brief was silent
 
 - Only households count as turns. The five buildings go up between turns, and the clerk looks at the map after each.
-- A tie goes to parks, and then to markets.
+- In a game that was begun before ties were settled at the hall, a tie goes to parks and then to markets, to the end of the game. So it does in that game's links and copies. No house has a star there, and the poll's note and "How to play" say which rule applies.
 - A ward that has no vacant plot may have its building anywhere.
 - "The town they wanted" shares out as many buildings as have been won, in proportion to today's residents.
 - Moving the timeline by hand pauses Watch. A link holds the whole game, whichever move is showing.
-- "Play it again" begins a new game, so it has today's clerk.
+- "Play it again" begins a new game, so it has today's clerk and today's rule for ties.
 - Each tab stays in its own game, until that's deleted. A reload shows the one that was last opened in any tab. A tab that has fallen behind catches up, in place of building, undoing or deleting in a game that has changed.
 - The archive has no limit but the browser's room, which is about 5 MB, or thousands of games. A new player's first town is listed from its first move.
 - Moves that the browser won't save are kept in the tab, and saved with the next change that finds room. If another tab has changed that game meanwhile, both versions are kept.
