@@ -28,8 +28,8 @@ spec fn spares_the_rest(before: Archive, after: Archive, except: Str) -> Bool {
 
 // Whether two ledgers differ only in that the second has one more move.
 spec fn is_one_move_on(first: Ledger, second: Ledger) -> Bool {
-  (first.number, first.commission, first.powers)
-      == (second.number, second.commission, second.powers)
+  (first.number, first.commission, first.edition)
+      == (second.number, second.commission, second.edition)
     and second.moves.size == first.moves.size + 1
     and first.moves.is_prefix_of(second.moves)
 }

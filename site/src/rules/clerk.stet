@@ -6,8 +6,7 @@ import ./island { Plot, plots }
 import ./survey
 import ./wards { Owners, Ward, WardMap }
 
-// Whether he may redraw several wards at once. A game keeps the powers that it was begun with, so
-// that its saved moves go on leading to the same town.
+// Whether he may redraw several wards at once.
 pub type Powers = handovers_only | full
 
 // He doesn't redraw wards that are within one full house of each other.

@@ -18,7 +18,7 @@ test "an entry reads back, and the page that kept one game can read it too" {
 
 test "a game that was saved before the archive is the oldest, and keeps its clerk" {
   expect parse(saved_game(fountain_town)) == Entry(game_of(fountain_town), 0)
-  expect parse(`{"number":3,"commission":"markets"}`)?.ledger.powers == :handovers_only
+  expect parse(`{"number":3,"commission":"markets"}`)?.ledger.edition == :handovers_only
 }
 
 test "an entry that has been altered is replayed" {
@@ -26,4 +26,11 @@ test "an entry that has been altered is replayed" {
   expect parse(text.replace("[54,44,", "[54,54,")) is none
   expect parse(text.replace(`"rosettes":3`, `"rosettes":1`))?.rosettes == 3
   for size in 0..text.size { expect parse(text.first_bytes(size)) is none }
+}
+
+// This is what the page wrote before there were editions.
+test "an entry that has been saved keeps its seal, and so its place in line" {
+  text = `{"number":1,"commission":"fountains","moves":[54,89,86,19,9,50,70,55,56,41],`
+    + `"powers":"full","changed":7,"seal":3201000152}`
+  expect parse(text)?.changed == 7 and parse(text)?.text() == text
 }

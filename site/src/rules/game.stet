@@ -2,7 +2,8 @@
 import ./arrivals { TownNumber, term_count, turn_count, turns_per_term }
 import ./balance { imbalance, is_no_more_extreme }
 import ./borders
-import ./clerk { Amendment, Powers }
+import ./clerk { Amendment }
+import ./editions { Edition }
 import ./election { Election }
 import ./island { Plot, plots }
 import ./town { Household, Tile, Town }
@@ -53,11 +54,11 @@ pub proof fn a_finished_town_has_what_it_voted_for(played: Game) {
   claim every wish: Wish { played.town.standing(wish) == wins(played.elections, wish) }
 }
 
-pub fn Game.new(number: TownNumber, powers: Powers = :full) -> Game {
-  claim result.town.powers == powers
+pub fn Game.new(number: TownNumber, edition: Edition = editions.latest) -> Game {
+  claim result.town.edition == edition
 
   arrivals.Arrivals { founders, newcomers } = arrivals.deal(number)
-  var founded = Town(powers: powers)
+  var founded = Town(edition: edition)
   for at, (plot, household) in founders {
     invariant founded.vacancies() >= island.plot_count - 5 - at
 
@@ -146,7 +147,7 @@ pub fn Game.play(edit self, plot: Plot) {
 
   // The map is the clerk's, drawn from the old one and a count of heads, and so are the minutes.
   claim if succeeds {
-    @town.map == clerk.tidy((old @town).map, @town.census(), powers: @town.powers).map
+    @town.map == clerk.tidy((old @town).map, @town.census(), powers: @town.edition.powers).map
   }
 
   claim if succeeds {
@@ -173,7 +174,7 @@ pub fn Game.play(edit self, plot: Plot) {
       and (@orders.is_empty() or @elections.size > old @elections.size)
   }
 
-  claim @newcomers == old @newcomers and @town.powers == (old @town).powers
+  claim @newcomers == old @newcomers and @town.edition == (old @town).edition
 
   // An election is a count of the town as this move leaves it.
   claim @elections == old @elections or @elections == old @elections + [election.hold(@town)]

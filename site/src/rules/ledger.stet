@@ -2,8 +2,8 @@
 // saved text can bring in a map that the clerk didn't draw.
 import json { Json }
 import ./arrivals { TownNumber }
-import ./clerk { Powers }
 import ./commissions { Commission }
+import ./editions { Edition }
 import ./game { Game }
 import ./island { Plot }
 
@@ -12,19 +12,20 @@ pub data Ledger {
   commission: Commission,
   moves: List<Plot> = [],
   // A game that was saved without this was begun before the clerk could redraw.
-  powers: Powers = :handovers_only,
+  edition: Edition = :handovers_only,
 }
 
-pub Ledger is Json
+// The first editions differed only in the clerk's powers.
+pub Ledger is Json { edition as "powers" }
 
 pub fn Ledger.new(number: TownNumber, commission: Commission) -> Ledger {
-  Ledger { number, commission, powers: :full }
+  Ledger { number, commission, edition: editions.latest }
 }
 
 // The same game, as it was after this many moves.
 pub fn Ledger.up_to(self, move: Int) -> Ledger {
   require 0 <= move <= @moves.size
-  claim result.number == @number and result.commission == @commission and result.powers == @powers
+  claim result.number == @number and result.commission == @commission and result.edition == @edition
   claim result.moves == @moves[..move]
 
   Ledger { ..self, moves: @moves[..move] }
@@ -38,14 +39,14 @@ spec fn played_out(start: Game, moves: [Plot]) -> Game? {
 
 // The game before its first move, and after each. Returns none if one of the moves isn't allowed.
 pub fn Ledger.history(self) -> List<Game>? {
-  spec start = Game(@number, powers: @powers)
+  spec start = Game(@number, edition: @edition)
   claim match result {
     some(games) => games.size == @moves.size + 1
       and every move in 0..games.size { played_out(start, @moves[..move]) == games[move] }
     none => any move in 0..=@moves.size { played_out(start, @moves[..move]) is none }
   }
 
-  var played = Game(@number, powers: @powers)
+  var played = Game(@number, edition: @edition)
   var games: List<Game> = [played]
   for at, plot in @moves {
     invariant games.size == at + 1 and identical(played_out(start, @moves[..at]), some(played))

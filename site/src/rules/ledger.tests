@@ -24,9 +24,13 @@ fn fingerprint(begin: fn(TownNumber) -> Ledger?) -> Int? {
   sum
 }
 
+fn saved_under(edition: Str, number: TownNumber) -> Ledger? {
+  parse(json.fill(`{"commission":"markets","number":?,"powers":?}`, number, edition))
+}
+
 test "saved moves lead to the towns that they always have" {
   set_time_limit(120s)
   expect fingerprint(number => parse(`{"commission":"markets","number":` + "{number}" + `}`))
     == 8_337_831
-  expect fingerprint(number => parse(json.encode(Ledger(number, :markets)))) == 846_980_194
+  expect fingerprint(number => saved_under("full", number)) == 846_980_194
 }

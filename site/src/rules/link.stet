@@ -1,5 +1,5 @@
 // A game as the part of an address that follows the #, which is never sent to a server. It's the
-// same JSON that's saved, so it has the clerk, and it can't be read without its closing brace.
+// same JSON that's saved, so it has the edition, and it can't be read without its closing brace.
 import codec
 import json
 import ./ledger { Ledger }
@@ -14,7 +14,7 @@ pub fn read(fragment: Str) -> Ledger? {
   ledger.parse(try bytes.utf8())
 }
 
-// A link gives back the same town, commission, clerk and moves.
+// A link gives back the same town, commission, edition and moves.
 pub proof fn a_link_holds_its_game(game: Ledger) {
   claim if write(game) returns fragment {
     if game.replay() returns some(_) {

@@ -2,7 +2,7 @@
 // sums.
 import random
 import ./arrivals { TownNumber }
-import ./clerk { Powers }
+import ./editions { Edition }
 import ./game { Game }
 import ./island { distance }
 
@@ -157,8 +157,8 @@ fn towns_of_a_spiteful_game(number: TownNumber) -> List<Headcount> {
 
 const election_days = [9, 24, 39, 54]
 
-fn town_after(number: TownNumber, moves: [Plot], powers: Powers = :full) -> Headcount {
-  var played = Game(number, powers: powers)
+fn town_after(number: TownNumber, moves: [Plot], edition: Edition = editions.latest) -> Headcount {
+  var played = Game(number, edition: edition)
   for plot in moves { played.play(plot) }
   headcount_of(played)
 }
@@ -182,7 +182,7 @@ test "however houses are placed, the clerk fetches any that all the shortest way
 }
 
 test "no handover can help a ward that's walled off, since it would cut off too many people" {
-  first = town_after(4403, [80, 72, 87, 79, 73, 81, 71, 78, 88, 63], powers: :handovers_only)
+  first = town_after(4403, [80, 72, 87, 79, 73, 81, 71, 78, 88, 63], edition: :handovers_only)
   expect ward_sizes(first) == [2, 9, 7, 9, 8] and not could_any_handover_help(first)
 
   worst = town_after(
@@ -191,7 +191,7 @@ test "no handover can help a ward that's walled off, since it would cut off too 
       11, 12, 20, 28, 27, 18, 37, 36, 38, 10, 17, 47, 46, 55, 26, 5, 4, 49, 25, 3, 16, 39, 48, 35,
       9,
     ],
-    powers: :handovers_only,
+    edition: :handovers_only,
   )
   expect ward_sizes(worst).sorted() == [4, 13, 15, 15, 18] and not could_any_handover_help(worst)
 }

@@ -1,7 +1,8 @@
 // What stands on each plot, who lives there, and which ward it's in.
 import ./balance { Census, imbalance }
 import ./borders
-import ./clerk { Amendment, Powers }
+import ./clerk { Amendment }
+import ./editions { Edition }
 import ./island { Plot, neighbors, plot_count, plots }
 import ./wards { Ward, WardMap }
 import ./wishes { Wish }
@@ -15,7 +16,7 @@ pub type Lot = vacant | hall | built(Tile)
 pub type Town {
   pub readonly lots: List<Lot>,
   pub readonly map: WardMap,
-  pub readonly powers: Powers,
+  pub readonly edition: Edition,
 } where lots.size == plot_count
 
 pub spec fn Town.vacancies(self) -> Int { @lots.count(lot => lot is :vacant) }
@@ -25,14 +26,14 @@ pub spec fn Town.standing(self, wish: Wish) -> Int {
   @lots.count(lot => lot is :built(:building(built)) and built == wish)
 }
 
-pub fn Town.new(powers: Powers = :full) -> Town {
-  claim result.powers == powers
+pub fn Town.new(edition: Edition = editions.latest) -> Town {
+  claim result.edition == edition
   claim result.vacancies() >= plot_count - 5
   claim every wish: Wish { result.standing(wish) == 0 }
 
   var lots = List.filled(plot_count, Lot.vacant)
   for ward in Ward.all { lots[ward.hall] = :hall }
-  Town { lots, map: WardMap(), powers }
+  Town { lots, map: WardMap(), edition }
 }
 
 // Builds on a vacant plot, and calls in the clerk. This is the only way that a town changes.
@@ -53,8 +54,8 @@ pub fn Town.place(edit self, plot: Plot, tile: Tile) -> List<Amendment> {
   claim balance.is_no_more_extreme((old @map).owners, @map.owners, @census())
 
   // They depend on nothing but the old boundaries, and how many people live on each plot.
-  claim @map == clerk.tidy(old @map, @census(), powers: @powers).map
-  claim @powers == old @powers
+  claim @map == clerk.tidy(old @map, @census(), powers: @edition.powers).map
+  claim @edition == old @edition
 
   // No house on a border is left where moving it would help.
   claim borders.are_settled(@map, @census())
@@ -63,7 +64,7 @@ pub fn Town.place(edit self, plot: Plot, tile: Tile) -> List<Amendment> {
   claim clerk.are_true_minutes(result, old @map, @map, @census())
 
   @lots[plot] = :built(tile)
-  ruling = clerk.tidy(@map, @census(), powers: @powers)
+  ruling = clerk.tidy(@map, @census(), powers: @edition.powers)
   @map = ruling.map
   ruling.amendments
 }
