@@ -3,6 +3,7 @@ import ./rules/wishes { Tally }
 fn headline_for(wards: [(Int, Int, Int); 5]) -> Text {
   headline(Election {
     tallies: wards.map(((parks, markets, fountains)) => Tally { parks, markets, fountains }),
+    choosers: List.filled(5, none),
   })
 }
 

@@ -1,11 +1,15 @@
 // Counting the votes. Every resident has one, and casts it for their wish in their own ward.
 import ./balance { Census, population }
-import ./island { Plot, plots }
-import ./town { Town }
+import ./island { Plot, distance, plots }
+import ./town { Household, Town }
 import ./wards { Ward }
 import ./wishes { Tally, Wish }
 
-pub data Election { tallies: List<Tally> } where tallies.size == Ward.all.size
+// The household that settles a ward's tie.
+pub data Chooser { plot: Plot, household: Household }
+
+pub data Election { tallies: List<Tally>, choosers: List<Chooser?> }
+  where tallies.size == Ward.all.size and choosers.size == Ward.all.size
 
 // The people who live in this ward and have this wish.
 pub spec fn voters(town: Town, ward: Ward, wish: Wish) -> Int {
@@ -22,6 +26,43 @@ spec fn canvass(town: Town, land: [Plot], ward: Ward, wish: Wish) -> Int {
   })
 }
 
+// Whether this wish shares the most votes in the ward with another.
+spec fn is_tied(town: Town, ward: Ward, wish: Wish) -> Bool {
+  (every other: Wish { voters(town, ward, other) <= voters(town, ward, wish) })
+    and any other: Wish {
+      other != wish and voters(town, ward, other) == voters(town, ward, wish)
+    }
+}
+
+// Whether one of the ward's households lives here, and wants one of the tied buildings.
+spec fn could_choose(town: Town, ward: Ward, plot: Plot) -> Bool {
+  town.map.owners[plot] == ward
+    and town.lots[plot] is :built(:house(household))
+    and is_tied(town, ward, household.wish)
+}
+
+// Whether each of the others that could choose is farther from the hall, or as far and on a
+// higher-numbered plot.
+spec fn is_first_to_the_hall(town: Town, ward: Ward, plot: Plot) -> Bool {
+  every other: Plot {
+    not could_choose(town, ward, other)
+      or distance(plot, ward.hall) < distance(other, ward.hall)
+      or (distance(plot, ward.hall) == distance(other, ward.hall) and plot <= other)
+  }
+}
+
+// Whether the right household has the say, or nobody if there's no tie for one to settle.
+spec fn has_the_say(town: Town, ward: Ward, chooser: Chooser?) -> Bool {
+  match chooser {
+    some(Chooser { plot, household }) => town.edition.ties == :nearest_household
+      and town.lots[plot] == :built(:house(household))
+      and could_choose(town, ward, plot)
+      and is_first_to_the_hall(town, ward, plot)
+    none => town.edition.ties == :cheapest_building
+      or every plot: Plot { not could_choose(town, ward, plot) }
+  }
+}
+
 // How the town would vote if it voted now.
 pub fn hold(town: Town) -> Election {
   // Each vote is counted in the voter's own ward, and for the voter's own wish.
@@ -36,6 +77,9 @@ pub fn hold(town: Town) -> Election {
     }
   }
 
+  // A tie is settled by the household that's nearest the hall, of those that want a tied building.
+  claim every ward: Ward { has_the_say(town, ward, result.chooser(ward)) }
+
   // The votes add up to the residents, in each ward and in the whole town.
   claim every ward: Ward {
     result.tally(ward).total() == population(town.map.owners, town.census(), ward)
@@ -46,7 +90,9 @@ pub fn hold(town: Town) -> Election {
   // Wherever the boundaries run, no wish loses a vote or gains one.
   claim result.votes() == wishes_of(town)
 
-  election = Election { tallies: Ward.all.map(ward => count_ward(town, ward)) }
+  tallies = Ward.all.map(ward => count_ward(town, ward))
+  choosers = Ward.all.map(ward => find_chooser(town, ward, tallies[Int(ward)]))
+  election = Election { tallies, choosers }
   prove every ward: Ward { election.tally(ward) == count_ward(town, ward) }
   prove every wish: Wish { election.votes().get(wish) == wishes_of(town).get(wish) }
   prove election.votes().get(:park) == wishes_of(town).get(:park)
@@ -65,6 +111,20 @@ fn count_ward(town: Town, ward: Ward) -> Tally {
   proof votes_are_cast_at_home(town, plots, ward, :fountain)
   proof everyone_votes_once(town, town.census(), plots, ward)
   Tally.by(wish => ward_votes(town, plots, ward, wish))
+}
+
+fn find_chooser(town: Town, ward: Ward, tally: Tally) -> Chooser? {
+  if town.edition.ties == :cheapest_building { return none }
+
+  // A wish has a lead of zero just when it shares the most votes.
+  plot = try plots
+    .filter(
+      home => town.ward_of(home) == ward
+        and town.household_at(home) is some(household)
+        and tally.lead(household.wish) == 0
+    )
+    .min_by(home => (distance(home, ward.hall), home))
+  Chooser { plot, household: try town.household_at(plot) }
 }
 
 // How many residents wish for each building, with no regard to wards.
@@ -128,14 +188,19 @@ proof fn wards_share_the_votes(town: Town, land: [Plot], wish: Wish) {
 
 pub fn Election.tally(self, ward: Ward) -> Tally { @tallies[Int(ward)] }
 
+pub fn Election.chooser(self, ward: Ward) -> read Chooser? { @choosers[Int(ward)] }
+
 pub fn Election.winner(self, ward: Ward) -> Wish {
-  // Every other wish has fewer votes, or as many and costs more.
-  claim every wish: Wish {
-    @tally(ward).get(wish) < @tally(ward).get(result)
-      or (@tally(ward).get(wish) == @tally(ward).get(result) and Int(wish) >= Int(result))
+  // If no household chooses, every other wish has fewer votes, or as many and costs more.
+  claim match @chooser(ward) {
+    some(chooser) => result == chooser.household.wish
+    none => every wish: Wish {
+      @tally(ward).get(wish) < @tally(ward).get(result)
+        or (@tally(ward).get(wish) == @tally(ward).get(result) and Int(wish) >= Int(result))
+    }
   }
 
-  @tally(ward).winner()
+  @chooser(ward)?.household.wish else @tally(ward).winner()
 }
 
 pub fn Election.votes(self) -> Tally {
@@ -148,5 +213,5 @@ pub fn Election.wards_won(self) -> Tally {
     result.get(wish) == Ward.all.count(ward => @winner(ward) == wish)
   }
 
-  Tally.by(wish => @tallies.count(tally => tally.winner() == wish))
+  Tally.by(wish => Ward.all.count(ward => @winner(ward) == wish))
 }

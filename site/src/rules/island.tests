@@ -18,3 +18,12 @@ test "the island is ten steps across, and the sea has no plots" {
   expect distance(0, 90) == 10 and distance(40, 50) == 10
   expect plot_at(Hex { column: 3, row: 3 }) is none
 }
+
+test "the distance between two plots is the fewest steps from neighbor to neighbor" {
+  for from in plots {
+    expect distance(from, from) == 0
+    for to in plots.filter(plot => plot != from) {
+      expect neighbors(to).map(next => distance(from, next) + 1).min() == distance(from, to)
+    }
+  }
+}

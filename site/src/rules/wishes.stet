@@ -24,7 +24,7 @@ pub fn Tally.get(self, wish: Wish) -> Int {
 
 pub fn Tally.total(self) -> Int { @parks + @markets + @fountains }
 
-// The wish that has the most. The treasurer settles a tie in favor of the cheaper building.
+// The wish that has the most. Of several that have as many, it's the cheapest.
 pub fn Tally.winner(self) -> Wish {
   claim every wish: Wish { @get(wish) <= @get(result) }
   claim every wish: Wish {
