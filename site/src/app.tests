@@ -36,7 +36,11 @@ test "at 1280 by 650, the verdict, the minutes and the timeline all fit" {
   tab.store(
     :local,
     "game",
-    helpers.saved_game(fountain_town, commission: each("fountains", "fairness")),
+    helpers.saved_game(
+      fountain_town,
+      commission: each("fountains", "fairness"),
+      edition: each("full", "hall_ties"),
+    ),
   )
   tab.resize(1280, 650)
   tab.visit("/")
@@ -66,7 +70,8 @@ test "at 1280 by 650, there's room for five minutes under a full line of tiles" 
   tab.store(
     :local,
     "game",
-    helpers.saved_game([19, 11, 12, 18, 20, 27, 28, 5, 10, 17]).replace(":1,", ":19,"),
+    helpers.saved_game([19, 11, 12, 18, 20, 27, 28, 5, 10, 17], edition: each("full", "hall_ties"))
+      .replace(":1,", ":19,"),
   )
   tab.resize(1280, 650)
   tab.visit("/")

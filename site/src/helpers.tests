@@ -11,6 +11,9 @@ import ./rules/entry
 //   Earthworm  Pembles and Larkins (7 for parks)
 pub const first_term: List<Int> = [48, 59, 79, 39, 58, 80, 38, 22, 31, 71]
 
+// Ten moves in town 1 that leave Adder and Dachshund tied. The cheaper building loses both ties.
+pub const tied_term: List<Int> = [54, 89, 86, 19, 9, 50, 70, 55, 56, 41]
+
 // All but the last move of a game in town 1, in which the fountains' minority wins.
 pub const fountain_plot: List<Int> = [
   54, 44, 35, 81, 55, 46, 37, 57, 48, 45, 27, 38, 89, 64, 43,
@@ -26,15 +29,26 @@ pub const fountain_town: List<Int> = fountain_plot + [40]
 pub const old_clerks_town =
   `{"number":4403,"commission":"fountains","moves":[80,72,87,79,73,81,71,78,88,63]}`
 
-// What the page saved for town 1 before it had an archive, once these moves have been made.
-pub fn saved_game(moves: [Int], commission: Str = "fountains") -> Text {
+// What the page saved for town 1 before it had an archive, once these moves have been made. In that
+// edition, the cheaper building wins a tie.
+pub fn saved_game(moves: [Int], commission: Str = "fountains", edition: Str = "full") -> Text {
   listed = moves.map(plot => "{plot}").join(",")
-  `{"number":1,"commission":"` + commission + `","moves":[` + listed + `],"powers":"full"}`
+  `{"number":1,"commission":"`
+    + commission
+    + `","moves":[`
+    + listed
+    + `],"powers":"`
+    + edition
+    + `"}`
 }
 
-pub fn open_saved_game(moves: [Int], commission: Str = "fountains") -> BrowserTab {
+pub fn open_saved_game(
+  moves: [Int],
+  commission: Str = "fountains",
+  edition: Str = "full",
+) -> BrowserTab {
   tab = open_blank_tab()
-  tab.store(:local, "game", saved_game(moves, commission: commission))
+  tab.store(:local, "game", saved_game(moves, commission: commission, edition: edition))
   tab.visit("/")
   tab
 }
@@ -59,6 +73,16 @@ pub fn look_at(tab: BrowserTab, move: Int) { tab.type("Move", "{move}") }
 
 // How many people each ward has, from Adder to Earthworm.
 pub fn ward_sizes(tab: BrowserTab) -> Text { tab.texts(css(".poll .name b")).join(" ") }
+
+// What's winning each ward in the poll, from Adder to Earthworm.
+pub fn leaders(tab: BrowserTab) -> Text {
+  tab.texts(css(".poll .leader")).join(" ").replace(" win", "")
+}
+
+// What each ward chose, by the newspaper that's open.
+pub fn winners(tab: BrowserTab) -> Text {
+  tab.texts(css(".winners .sr-only")).join(", ").replace("chose a ", "")
+}
 
 // All that's said by the map, the panels and the calendar. The plots' labels are taken from the
 // screen, which is much quicker than asking for each.

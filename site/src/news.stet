@@ -3,6 +3,7 @@ import ./rules/comparison { share_out }
 import ./rules/election { Election }
 import ./rules/wards { Ward }
 import ./rules/wishes { Wish }
+import ./words
 
 pub fn headline(count: Election) -> Text {
   (votes, won) = (count.votes(), count.wards_won())
@@ -26,7 +27,11 @@ pub fn headline(count: Election) -> Text {
 // Says how any ties were settled.
 pub fn ties(count: Election) -> List<Text> {
   tied = Ward.all.filter(ward => count.tally(ward).lead(count.winner(ward)) == 0)
-  tied.map(
-    ward => "{ward.title} was tied, and the treasurer found a {count.winner(ward).name} cheaper."
-  )
+  tied.map(ward => "{ward.title} was tied, and {settlement(count, ward)}.")
+}
+
+fn settlement(count: Election, ward: Ward) -> Text {
+  building = count.winner(ward).name
+  chooser = count.chooser(ward) else return "the treasurer found a {building} cheaper"
+  "the {words.family(chooser.household)}, nearest the hall, chose a {building}"
 }

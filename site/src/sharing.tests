@@ -3,6 +3,7 @@ import test_tabs { BrowserTab, css, in_row, open_blank_tab, open_tab, wait }
 import ./helpers {
   everything_saved, first_term, fountain_town, label_of, look_at, my_towns, old_clerks_town,
   open_saved_game, play, saved_game, saved_moves, start_town, third_town, town_shown, ward_sizes,
+  tied_term,
 }
 
 with test_tabs
@@ -116,4 +117,12 @@ test "starting a town or opening one of mine leaves a shared town" {
 
   expect not tab.is_visible("A shared town") and tab.address() == "/"
   expect saved_moves(tab).last() == [45]
+}
+
+test "a link holds its game's rule for ties" {
+  (edition, in_hand) = each(("full", "Adder’s market"), ("hall_ties", "Adder’s fountain"))
+  mine = open_saved_game(tied_term, edition: edition)
+  mine.click("Copy link")
+  tab = open_tab(copied_link(mine), browser: "friend")
+  expect tab.is_visible(in_hand) and town_shown(tab) == town_shown(mine)
 }

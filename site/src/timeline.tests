@@ -2,6 +2,7 @@ import test_tabs { css, open_tab, wait }
 import ./helpers {
   everything_saved, finished_town, my_towns, old_clerks_town, saved_moves, start_town, first_term,
   fountain_town, label_of, look_at, open_saved_game, play, read_the_news, town_shown, ward_sizes,
+  leaders, tied_term, winners,
 }
 
 with test_tabs
@@ -109,10 +110,6 @@ test "the keyboard goes along the timeline, which grows with the game" {
   expect tab.is_visible("Today: move 4 of 4") and tab.value("Move") == "4"
 }
 
-fn winners(tab: test_tabs.BrowserTab) -> Text {
-  tab.texts(css(".winners .sr-only")).join(", ").replace("chose a ", "")
-}
-
 test "playing on from an earlier move can change an election, and the original is kept" {
   set_time_limit(120s)
   tab = open_saved_game(fountain_town)
@@ -155,4 +152,19 @@ test "a copy keeps the clerk that its game was begun with, and a new game has to
   start_town(tab, 4403)
   play(tab, saved_moves(tab)[1])
   expect ward_sizes(tab) == "8 7 7 6 7"
+}
+
+test "a copy keeps its game's rule for ties, and a new game has today's" {
+  tab = open_saved_game(tied_term)
+  look_at(tab, 9)
+  tab.click("Play on from here")
+  play(tab, tied_term[9..])
+  tab.reload()
+  expect leaders(tab) == "markets parks parks parks parks" and tab.is_visible("Adder’s market")
+
+  start_town(tab, 1)
+  play(tab, tied_term)
+  tab.reload()
+  expect leaders(tab) == "fountains parks parks markets parks"
+  expect tab.is_visible("Adder’s fountain")
 }

@@ -6,10 +6,10 @@ pub type TieRule = cheapest_building | nearest_household
 
 // These names are in saved games and links. A page refuses one that it doesn't know, where it would
 // skip a new field, and then replay the game and save it by the wrong rules.
-pub table Edition | powers: Powers | ties: TieRule {
+pub table Edition | powers: Powers  | ties: TieRule {
   handovers_only  | :handovers_only | :cheapest_building
-  full            | :full | :cheapest_building
-  hall_ties | :full | :nearest_household
+  full            | :full           | :cheapest_building
+  hall_ties       | :full           | :nearest_household
 }
 
-pub const latest = Edition.full
+pub const latest = Edition.hall_ties

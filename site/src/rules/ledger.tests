@@ -33,4 +33,5 @@ test "saved moves lead to the towns that they always have" {
   expect fingerprint(number => parse(`{"commission":"markets","number":` + "{number}" + `}`))
     == 8_337_831
   expect fingerprint(number => saved_under("full", number)) == 846_980_194
+  expect fingerprint(number => parse(json.encode(Ledger(number, :markets)))) == 614_475_497
 }

@@ -7,6 +7,7 @@ test "a link gives its game back, and gives none if it's cut short anywhere" {
     saved_game([0]),
     saved_game([45]),
     saved_game(fountain_town),
+    saved_game(fountain_town, edition: "hall_ties"),
   )
   game = ledger.parse(text) else panic("that isn't a game")
   whole = write(game)

@@ -43,8 +43,8 @@ pub view Gazette(index: Int, on.close) {
 }
 
 view Returns(count: Election) {
-  live rows =
-    Ward.all.map(ward => row(ward.title, count.tally(ward))) + [row("Whole town", count.votes())]
+  live rows = Ward.all.map(ward => row(ward.title, count.tally(ward), count.winner(ward)))
+    + [row("Whole town", count.votes(), count.votes().winner())]
   live returns = data_table.table(@rows, line => line.ward, columns())
 
   <data_table.Table table={@returns} label="Votes by ward" cards={false}>
@@ -56,9 +56,9 @@ view Returns(count: Election) {
   </data_table.Table>
 }
 
-fn row(ward: Str, tally: Tally) -> Return {
+fn row(ward: Str, tally: Tally, winner: Wish) -> Return {
   Tally { parks, markets, fountains } = tally
-  Return { ward, parks, markets, fountains, total: tally.total(), winner: tally.winner() }
+  Return { ward, parks, markets, fountains, total: tally.total(), winner }
 }
 
 // Nothing can be sorted, so that the town's total stays at the bottom.

@@ -1,5 +1,8 @@
 import test_tabs { css, open_tab, wait }
-import ../helpers { first_term, fountain_plot, label_of, open_saved_game, play, read_the_news }
+import ../helpers {
+  first_term, fountain_plot, label_of, open_saved_game, play, read_the_news, leaders, start_town,
+  tied_term, winners,
+}
 
 with test_tabs
 
@@ -19,9 +22,44 @@ test "the paper reports each ward's votes, and they add up" {
       "Earthworm 7 0 0 7",
       "Whole town 15 12 8 35",
     ]
-  expect tab.texts(css(".winners li"))[..2] == ["Adder chose a park", "Bootlace chose a fountain"]
+  expect tab.texts(css(".winners li"))[..2]
+    == ["Adder chose a fountain", "Bootlace chose a fountain"]
   expect tab.count(css(".winners .ward-bootlace .building.wish-fountain")) == 1
   expect tab.texts(css("dialog .won")) == ["2", "3", "4", "8", "7", "15"]
+  expect tab.is_visible("Adder was tied, and the Dunwoodys, nearest the hall, chose a fountain.")
+}
+
+test "the paper names the households that settled the ties, as the preview had them" {
+  tab = open_tab("/")
+  start_town(tab, 1)
+  play(tab, tied_term[..9])
+  tab.hover(css("#plot-41"))
+  expect leaders(tab) == "fountains parks parks markets parks"
+  play(tab, [41])
+  wait(1s)
+  expect winners(tab) == "fountain, park, park, market, park" and tab.is_visible("Adder’s fountain")
+  cells = tab.texts(css("dialog td"))
+  expect cells[..4] == ["Adder", "0", "3", "3"] and cells[15..19] == ["Dachshund", "4", "4", "0"]
+  expect cells[5..9] == ["Bootlace", "4", "3", "0"]
+  expect Wish.all.map(wish => tab.count(css("dialog .won.wish-{wish.name}"))) == [4, 1, 1]
+  expect tab.texts(css("dialog .note")) == [
+    "Adder was tied, and the Dunwoodys, nearest the hall, chose a fountain. "
+      + "Dachshund was tied, and the Pintos, nearest the hall, chose a market.",
+  ]
+
+  // A lodger ends Adder's tie in the poll, but not in the paper.
+  paper = read_the_news(tab)
+  play(tab, [7])
+  expect label_of(tab, 8) == "The Dunwoodys, 2 people for fountains and a lodger, in Adder"
+  tab.click("Results of election 1")
+  expect read_the_news(tab) == paper
+}
+
+test "in a game from before ties were settled at the hall, the treasurer still settles them" {
+  tab = open_saved_game(first_term[..9])
+  play(tab, first_term[9..])
+  wait(1s)
+  expect winners(tab) == "park, fountain, park, market, park"
   expect tab.is_visible("Adder was tied, and the treasurer found a park cheaper.")
 }
 

@@ -5,7 +5,7 @@ test "the goals count only what has been won" with test_tabs {
   tab = open_tab("/")
   expect tab.texts(css(".goals .note")) == ["level", "0 of 11", "0 of 28"]
   play(tab, first_term)
-  expect tab.texts(css(".goals .note")) == ["2 behind", "1 of 11", "0 of 28"]
+  expect tab.texts(css(".goals .note")) == ["level", "2 of 11", "0 of 28"]
   expect tab.count(css(".goals .met, .goals .on-course")) == 0
 }
 

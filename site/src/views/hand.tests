@@ -20,7 +20,7 @@ test "the winners' buildings come next, and each has to go in its own ward" {
   tab = open_tab("/")
   play(tab, first_term)
   read_the_news(tab)
-  expect tab.is_visible("Adder’s park") and tab.is_visible("Build it in Adder")
+  expect tab.is_visible("Adder’s fountain") and tab.is_visible("Build it in Adder")
   expect tab.texts(css(".queue .sr-only"))[..4] == [
     "A fountain for Bootlace",
     "A park for Conger",
@@ -32,11 +32,11 @@ test "the winners' buildings come next, and each has to go in its own ward" {
 
   play(tab, [90])
   expect tab.is_visible("Adder voted for this building, so it goes in Adder.")
-  play(tab, [32])
-  expect label_of(tab, 32).starts_with("A park")
+  play(tab, [7])
+  expect label_of(tab, 7).starts_with("A fountain")
   expect tab.texts(css(".queue .site")) == ["Conger", "Dachshund", "Earthworm"]
-  expect label_of(tab, 31).starts_with("The Larkins, 3 people for parks and a lodger")
-  expect tab.texts(css("#lot-31 .house")) == ["4"] and tab.count(css(".lots .heart")) == 2
+  expect label_of(tab, 8).starts_with("The Dunwoodys, 2 people for fountains and a lodger")
+  expect tab.texts(css("#lot-8 .house")) == ["3"] and tab.count(css(".lots .heart")) == 1
 }
 
 test "the keyboard can ask who's next in line, as a pointer can, with one stop of the Tab key" {

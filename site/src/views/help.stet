@@ -4,6 +4,7 @@ import widgets/shortcuts
 import ../keyboard
 import ../rules/town { Household }
 import ../rules/wishes { Wish }
+import ../session
 import ./sprites { TileIcon }
 
 pub view Help(on.close) {
@@ -28,6 +29,13 @@ pub view Help(on.close) {
         <li>
           <b>"Every ten turns, each ward votes "</b>
           "for a building, and you place it in that ward. There are four elections, so 20 buildings in all."
+        </li>
+        <li>
+          <b>"A tie is settled at the hall. "</b>
+          "Of the ward’s households that want a tied building, the one nearest its hall chooses, whatever its size. Count the steps across any land. If two are as near, the lowest-numbered plot chooses."
+          if session.record.edition.ties == :cheapest_building {
+            " This game was begun before that rule, so its ties go to parks, and then to markets."
+          }
         </li>
         <li>
           <b>"A household next door to its wish is pleased, "</b>

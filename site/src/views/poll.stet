@@ -1,5 +1,6 @@
 // How each ward would vote today. A bar's length is the ward's population.
 import ../aim
+import ../rules/editions { TieRule }
 import ../rules/election
 import ../rules/wards { Ward }
 import ../rules/wishes { Tally, Wish }
@@ -15,15 +16,23 @@ pub view Poll() {
       if aim.preview is none { "If they voted today" } else { "If you built there" }
     </h2>
     <ol>
-      for ward in Ward.all { <WardRow ward={ward} tally={@count.tally(ward)}/> }
+      for ward in Ward.all {
+        <WardRow ward={ward} tally={@count.tally(ward)} winner={@count.winner(ward)}/>
+      }
     </ol>
     <p class="note">
-      "{@count.votes().total()} votes from {@town.residents()} residents. In a tie, parks beat markets, and both beat fountains."
+      "{@count.votes().total()} votes from {@town.residents()} residents. {tie_note(@town.edition.ties)}"
     </p>
   </section>
 }
 
-view WardRow(ward: Ward, tally: Tally) {
+// There's room for only two lines.
+table tie_note(rule: TieRule) -> Str {
+  :nearest_household => "In a tie, the tied household nearest the hall chooses."
+  :cheapest_building => "In this older game, parks win a tie, and then markets."
+}
+
+view WardRow(ward: Ward, tally: Tally, winner: Wish) {
   <li class="ward-{ward.name}">
     <span class="name">"{ward.title} " <b>"{tally.total()}"</b></span>
     <span class="bar">
@@ -37,8 +46,8 @@ view WardRow(ward: Ward, tally: Tally) {
       }
     </span>
     <span class="leader">
-      <TileIcon tile={:building(tally.winner())}/>
-      <span class="sr-only">"{tally.winner().plural} win"</span>
+      <TileIcon tile={:building(winner)}/>
+      <span class="sr-only">"{winner.plural} win"</span>
     </span>
   </li>
 }

@@ -20,8 +20,8 @@ const honest_town: List<Int> = [
   81, 16, 86, 31, 26, 44, 76, 13, 20, 23, 17, 11, 90, 65, 40,
 ]
 
-fn finish_game(moves: [Int], commission: Str) -> BrowserTab {
-  tab = open_saved_game(moves[..59], commission: commission)
+fn finish_game(moves: [Int], commission: Str, edition: Str = "full") -> BrowserTab {
+  tab = open_saved_game(moves[..59], commission: commission, edition: edition)
   expect tab.is_visible("This is the last move.") and tab.is_visible("The last election is over")
   play(tab, moves[59..])
   wait(1s)
@@ -41,13 +41,16 @@ fn residents_on_map(tab: BrowserTab) -> List<Int> {
 }
 
 test "careful placement fills the town with fountains, and earns three rosettes" {
-  tab = finish_game(fountain_town, "fountains")
+  // At the hall, fountains win one of the first election's ties.
+  (edition, parks, fountains) = each(("full", 9, 11), ("hall_ties", 8, 12))
+  tab = finish_game(fountain_town, "fountains", edition: edition)
   expect tab.is_visible("Three rosettes! They’re measuring you for a statue.")
-  expect tab.texts(css("dialog .goals .note")) == ["2 ahead", "11 of 11", "30 of 28"]
+  expect tab.texts(css("dialog .goals .note"))
+    == ["{fountains - parks} ahead", "{fountains} of 11", "30 of 28"]
 
   // The report agrees with what stands on the map.
   expect tab.count(css(".lots .heart")) == 30
-  for place in [".lots", "dialog .got"] { expect buildings_in(tab, place) == [9, 0, 11] }
+  for place in [".lots", "dialog .got"] { expect buildings_in(tab, place) == [parks, 0, fountains] }
 
   residents = residents_on_map(tab)
   expect residents.sum() == 110 + 30 and residents[2] < residents[0]
@@ -77,14 +80,14 @@ test "a game that was saved before the clerk could redraw ends as it would have"
 }
 
 test "all three rosettes of Market Forces can be won" {
-  tab = finish_game(market_forces, "markets")
+  tab = finish_game(market_forces, "markets", edition: each("full", "hall_ties"))
   expect tab.is_visible("Three rosettes! They’re measuring you for a statue.")
   expect tab.texts(css("dialog .goals .note")) == ["9 ahead", "14 of 13", "35 of 30"]
   expect buildings_in(tab, ".lots") == [5, 14, 1] and tab.count(css(".lots .heart")) == 35
 }
 
 test "all three rosettes of An Honest Town can be won" {
-  tab = finish_game(honest_town, "fairness")
+  tab = finish_game(honest_town, "fairness", edition: each("full", "hall_ties"))
   expect tab.is_visible("Three rosettes! They’re measuring you for a statue.")
   expect tab.texts(css("dialog .goals .note")) == ["0 off", "0 off", "44 of 38"]
   expect tab.count(css(".lots .heart")) == 44

@@ -17,8 +17,8 @@ test "15, 12 and 8 residents want two markets out of five, and get one" {
   expect Wish.all.map(wish => tab.count(css(".wanted .building.wish-{wish.name}"))) == [2, 2, 1]
 
   expect tab.is_visible("The town they got")
-  expect tab.texts(css(".got .share")) == ["60% parks", "20% markets", "20% fountains"]
-  expect Wish.all.map(wish => tab.count(css(".got .building.wish-{wish.name}"))) == [3, 1, 1]
-  expect tab.attribute(css(".got .street"), "aria-label") == "3 parks, 1 market and 1 fountain"
-  expect tab.is_visible("That’s 1 park in place of 1 market.")
+  expect tab.texts(css(".got .share")) == ["40% parks", "20% markets", "40% fountains"]
+  expect Wish.all.map(wish => tab.count(css(".got .building.wish-{wish.name}"))) == [2, 1, 2]
+  expect tab.attribute(css(".got .street"), "aria-label") == "2 parks, 1 market and 2 fountains"
+  expect tab.is_visible("That’s 1 fountain in place of 1 market.")
 }
