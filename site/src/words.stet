@@ -28,6 +28,17 @@ pub fn lot(place: Town, plot: Plot) -> Text {
   "{contents}, in {place.ward_of(plot).title}"
 }
 
+// The label of a house that has the say. In a preview, it may be unbuilt or in another ward.
+pub fn tie_settler(today: Town, shown: Town, plot: Plot) -> Text {
+  household = shown.household_at(plot) else panic("only a household settles a tie")
+  ward = shown.ward_of(plot)
+  if today.lots[plot] is :vacant or today.ward_of(plot) != ward {
+    "{lot(today, plot)}. In the preview, the {family(household)}’ house is in {ward.title}, and settles the tie"
+  } else {
+    "{lot(today, plot)}, settles the tie"
+  }
+}
+
 pub fn refusal(reason: Refusal) -> Text {
   match reason {
     :taken => "That plot is taken. Choose a vacant one."

@@ -11,7 +11,7 @@ import ../session
 import ../words
 import ./creatures { Creatures }
 import ./scenery { Scenery }
-import ./sprites { Building, Hall, House }
+import ./sprites { Building, Hall, House, TieStar }
 
 // The part of the drawing that shows.
 const left = -430.0
@@ -25,6 +25,7 @@ var tab_stop: Plot = island.plot_count / 2
 
 live town = session.current.town
 live poll = election.hold(aim.shown_town)
+live tie_settlers: List<Plot> = @poll.choosers.filter_map(chooser => chooser?.plot)
 
 pub view Board() {
   <div class="board">
@@ -68,18 +69,25 @@ view Lot(plot: Plot) {
       </g>
       :built(:building(wish)) => <g class={@stage}><Building wish={wish}/></g>
     }
+    if @tie_settlers.has(plot) { <TieStar/> }
   </g>
 }
 
 view PlotButton(plot: Plot) {
+  live label = if @tie_settlers.has(plot) {
+    words.tie_settler(@town, aim.shown_town, plot)
+  } else {
+    words.lot(@town, plot)
+  }
+
   <button
     id="plot-{plot}"
     class="plain plot"
     style.left="{(plot_center(plot).x - left) / width * 100.0}%"
     style.top="{(plot_center(plot).y - top) / height * 100.0}%"
     class.open={session.can_build and session.current.objection_to(plot) is none}
-    aria-label={words.lot(@town, plot)}
-    data-tip={if @town.lots[plot] is :vacant { none } else { words.lot(@town, plot) }}
+    aria-label={@label}
+    data-tip={if @town.lots[plot] is :vacant { none } else { @label }}
     on.pointerenter={if not event.touch { aim.point_at(plot) }}
     on.pointerleave={if not event.touch { aim.leave(plot) }}
     tabindex={if plot == @tab_stop { 0 } else { -1 }}

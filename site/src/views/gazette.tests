@@ -101,7 +101,9 @@ test "undoing the tenth move calls off the election and its paper" {
 fn votes_on_map(tab: test_tabs.BrowserTab, labels: [Text], ward: Ward, wish: Wish) -> Int {
   var houses = List<Text>()
   for plot, label in labels {
-    if label.ends_with("in {ward.title}") { houses.push("#lot-{plot} .house.wish-{wish.name}") }
+    if label.replace(", settles the tie", "").ends_with("in {ward.title}") {
+      houses.push("#lot-{plot} .house.wish-{wish.name}")
+    }
   }
 
   tab.texts(css(houses.join(", "))).sum(size => size.to_int() else panic("a house has no number"))

@@ -32,7 +32,7 @@ pub view Help(on.close) {
         </li>
         <li>
           <b>"A tie is settled at the hall. "</b>
-          "Of the ward’s households that want a tied building, the one nearest its hall chooses, whatever its size. Count the steps across any land. If two are as near, the lowest-numbered plot chooses."
+          "Of the ward’s households that want a tied building, the one nearest its hall chooses, whatever its size. Count the steps across any land. If two are as near, the lowest-numbered plot chooses. A star marks the house that has the say."
           if session.record.edition.ties == :cheapest_building {
             " This game was begun before that rule, so its ties go to parks, and then to markets."
           }

@@ -28,7 +28,7 @@ pub view Poll() {
 
 // There's room for only two lines.
 table tie_note(rule: TieRule) -> Str {
-  :nearest_household => "In a tie, the tied household nearest the hall chooses."
+  :nearest_household => "In a tie, the tied household nearest the hall (★) chooses."
   :cheapest_building => "In this older game, parks win a tie, and then markets."
 }
 

@@ -17,7 +17,7 @@ test "the poll and the halls' flags show how each ward would vote" with test_tab
 
 test "the note and How to play give the rule for ties that this game has" with test_tabs {
   (edition, note) = each(
-    ("hall_ties", "In a tie, the tied household nearest the hall chooses."),
+    ("hall_ties", "In a tie, the tied household nearest the hall (★) chooses."),
     ("full", "In this older game, parks win a tie, and then markets."),
   )
   tab = open_saved_game([], edition: edition)

@@ -16,4 +16,5 @@
 .trunk { stroke: #6b4423; stroke-width: 4; }
 .blossom { stroke: #fff3f6; stroke-width: 3.5; }
 .heart { fill: #e0306b; stroke: white; }
+.tie-star { fill: #ffd21f; stroke-width: 2.4; }
 .jet { fill: none; stroke: var(--wish); stroke-width: 3.2; stroke-dasharray: 26 5 5 5 2 5; }

@@ -36,6 +36,15 @@ pub view House(household: Household, residents: Int) {
   </g>
 }
 
+// Marks the house that settles a tie. It's by the roof, across from the heart.
+pub view TieStar() {
+  <path
+    class="sprite tie-star"
+    transform="translate(-20 -18)"
+    d="M0 -15L4.7 -6.5L14.3 -4.6L7.6 2.5L8.8 12.1L0 8L-8.8 12.1L-7.6 2.5L-14.3 -4.6L-4.7 -6.5Z"
+  />
+}
+
 pub view Building(wish: Wish) {
   <g class="sprite building wish-{wish.name}">
     match wish {
