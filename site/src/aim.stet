@@ -1,7 +1,9 @@
 // The plot that the player is considering, and what would come of building there.
+import ./rules/election
 import ./rules/game { Game }
 import ./rules/island { Plot }
 import ./rules/town { Town }
+import ./rules/wards { Ward }
 import ./session
 
 pub var target: Plot? = none
@@ -20,6 +22,24 @@ fn town_after(played: Game, plot: Plot?) -> Town? {
   var trial = copy played
   trial.play(chosen) catch _ { return none }
   trial.town
+}
+
+spec fn game_after(played: Game, plot: Plot) -> Game? {
+  var built = played
+  built.play(plot) catch _ { return none }
+  built
+}
+
+// A tenth household has a preview, and a poll of it has the winners that the election then gives.
+pub proof fn the_preview_calls_the_election(played: Game, plot: Plot) {
+  require played.orders.is_empty() and played.turns_taken % 10 == 9
+  claim if game_after(played, plot) is some(built) {
+    town_after(played, plot) is some(previewed)
+      and built.elections == played.elections + [election.hold(previewed)]
+      and every ward: Ward {
+        built.orders[Int(ward)].building == election.hold(previewed).winner(ward)
+      }
+  }
 }
 
 pub fn point_at(plot: Plot) {

@@ -53,6 +53,7 @@ spec fn is_first_to_the_hall(town: Town, ward: Ward, plot: Plot) -> Bool {
 
 // Whether the right household has the say, or nobody if there's no tie for one to settle.
 spec fn has_the_say(town: Town, ward: Ward, chooser: Chooser?) -> Bool {
+  opaque
   match chooser {
     some(Chooser { plot, household }) => town.edition.ties == :nearest_household
       and town.lots[plot] == :built(:house(household))
@@ -114,6 +115,14 @@ fn count_ward(town: Town, ward: Ward) -> Tally {
 }
 
 fn find_chooser(town: Town, ward: Ward, tally: Tally) -> Chooser? {
+  proved require every wish: Wish { tally.get(wish) == voters(town, ward, wish) }
+  claim has_the_say(town, ward, result)
+  claim if result is some(chooser) {
+    every wish: Wish { tally.get(wish) <= tally.get(chooser.household.wish) }
+  }
+
+  proof island.each_plot_is_listed_once()
+  prove every wish: Wish { (tally.lead(wish) == 0) == is_tied(town, ward, wish) }
   if town.edition.ties == :cheapest_building { return none }
 
   // A wish has a lead of zero just when it shares the most votes.

@@ -200,6 +200,10 @@ pub fn Game.play(edit self, plot: Plot) {
     count = election.hold(@town)
     @orders = Ward.all.map(ward => Order { ward, building: count.winner(ward) })
     @elections.push(count)
+    prove every wish: Wish {
+      wins(@elections, wish)
+        == wins(old @elections, wish) + @orders.count(order => order.building == wish)
+    }
   }
 }
 
