@@ -41,6 +41,7 @@ These must always hold:
 - In a game that was begun before ties were settled at the hall, a tie goes to parks and then to markets, to the end of the game. So it does in that game's links and copies. No house has a star there, and the poll's note and "How to play" say which rule applies.
 - A ward that has no vacant plot may have its building anywhere.
 - "The town they wanted" shares out as many buildings as have been won, in proportion to today's residents.
+- A house's label gives the town as it stands. If a preview would build the starred house or move it to another ward, the label goes on to say so, and still ends with "settles the tie".
 - Moving the timeline by hand pauses Watch. A link holds the whole game, whichever move is showing.
 - "Play it again" begins a new game, so it has today's clerk and today's rule for ties.
 - Each tab stays in its own game, until that's deleted. A reload shows the one that was last opened in any tab. A tab that has fallen behind catches up, in place of building, undoing or deleting in a game that has changed.
@@ -61,25 +62,27 @@ These are proved, for calls that don't panic. The files are in site/src/rules.
 | His minutes are true. | Each has exactly the land that one change moved. A handover's has its two wards, their populations and the people who moved, and a redrawing's has every ward's population before and after. Taken in order, they lead from the map before the move to the map after it (clerk.stet, game.stet). |
 | A pleased household has one lodger. | A house holds its family, and one more just when its wish is next door. Nobody lives anywhere else (town.stet). |
 | Votes add up to the number of residents. | A ward's votes for a wish are the people who live in it and have that wish. So they add up in each ward and in the whole town, wherever the boundaries run (election.stet). |
-| Every ten turns, the wards choose the next buildings. | There's one election for each ten turns, on the map that the clerk has just drawn. No wish has more votes than a ward's winner, a tie goes to the cheaper building, and the five winners are the next five tiles (election.stet, game.stet). |
+| Every ten turns, the wards choose the next buildings. | There's one election for each ten turns, on the map that the clerk has just drawn. No wish has more votes than a ward's winner, and the five winners are the next five tiles (election.stet, game.stet). |
+| A tie is settled at the hall. | A household chooses just when one in the ward wants a tied building, and its wish wins. It's the nearest of those to the hall, and of equally near ones, the one on the lowest plot. In an older game none chooses, and the cheaper building wins (election.stet). Measuring the distance is only tested. |
+| A preview calls the election. | Wherever a tenth household can go, a poll of the previewed town is the election that building there brings, and its winners are the buildings that are ordered (aim.stet, in site/src). |
 | A move places one tile. | It's allowed just when there's a tile in hand and the plot is vacant, and for a building, in its own ward unless that's full. It fills no other plot, and uses up one turn or that building's own order. A refused move changes nothing (game.stet). |
 | A game can always be finished. | There's always somewhere to put the tile in hand. It ends only after forty turns, with as many of each building standing as were won (game.stet). |
 | The two towns can be fairly compared. | The town got is the elections' winners, or before the first, those of a vote today. The town wanted shares out as many buildings by the wishes of today's residents. No share is off by a whole building, and moving one between wishes would come no closer (comparison.stet). |
-| Any move shows the town that it gave. | The game that's kept for each move is what comes of playing the moves up to it, in that town and with that clerk. A list of moves is refused only if one of them is. A copy has the same town, commission and clerk, and just the moves up to the chosen one (ledger.stet). |
-| A link holds its game. | Any game that could be played reads back from its link, clerk included, and no link gives a game with a forbidden move (link.stet). |
+| Any move shows the town that it gave. | The game that's kept for each move is what comes of playing the moves up to it, in that town and with that clerk and rule for ties. A list of moves is refused only if one of them is. A copy has the same town, commission, clerk and rule for ties, and just the moves up to the chosen one (ledger.stet). |
+| A link holds its game. | Any game that could be played reads back from its link, with its clerk and its rule for ties, and no link gives a game with a forbidden move (link.stet). |
 | The archive loses nothing. | Building adds one move to a game, and Undo takes off its last. Neither of those, nor starting, opening or deleting a game, changes any other that has a move or is unreadable, and each marks all that it changed for saving. Taking in another tab's save keeps this tab's unsaved version too (archive.stet). |
 | Looking changes nothing that's saved. | Going to a move, watching, arriving by a link, leaving one and catching up with another tab never write to the browser's storage. One function does all the writing, and Delete waits for a yes (timeline.stet, sharing.stet, session.stet, shelf.stet and app.stet, in site/src). |
 
 These are only tested:
 
-- Which plots are neighbors, which the proofs take as given.
+- Which plots are neighbors, and how many steps apart two are, which the proofs take as given. The tests try every pair.
 - That nothing panics. The tests start all 9,999 towns, and play some hundreds of whole games.
 - The houses that the clerk reaches across empty land, which improvement he picks, how much empty land goes with it, when he redraws, and how close the wards end up.
 - Who arrives, the line of tiles to come, and the goals.
 - Reading and writing the browser's storage, noticing another tab's changes, and the order and rosettes in My towns. A browser has no lock, so two tabs that change one game within a few milliseconds could lose a move.
 - That the page shows and copies the chosen move, that building and Undo are off at an earlier move and in a shared town, and that a link that's cut short is refused.
-- That each commission's three rosettes can be won in one game. The tests show it for town 1 alone. A trial search won all three in 84 of 90 commissions, in 30 towns, and two in the rest.
-- Everything that the page shows. Page tests read back the poll, the newspaper, the two towns and the final report, count the houses on the map at each election of a whole game, and compare each of its moves, looked back at, with what it showed when it was played. What's shown if the browser won't copy a link was only tried by hand.
+- That each commission's three rosettes can be won in one game. The tests show it for town 1 alone. Under the old rule for ties, a trial search won all three in 84 of 90 commissions, in 30 towns, and two in the rest.
+- Everything that the page shows. Page tests read back the poll, the flags, the stars and their labels, the newspaper, the two towns and the final report, count the houses on the map at each election of a whole game, and compare each of its moves, looked back at, with what it showed when it was played. What's shown if the browser won't copy a link was only tried by hand.
 
 ### How close to equal?
 
@@ -87,7 +90,7 @@ The clerk's usual change is a **handover** between two wards that touch. For eac
 
 A ward can be walled off by its neighbors' long tails, so that any way out would cut off too many people. So if the wards are still more than five people apart, which is one full house, he tries a **redrawing**. He takes each of those ways on a draft, between any two wards, and evens the draft out. He adopts the best draft as one change, if it beats the map.
 
-That keeps the wards within five people at every election of the tests' 281 games. In a trial of one game in each town, it did at all but one of 39,996 elections. He falls short in two ways, and survey.tests has examples of both:
+That keeps the wards within five people at every election of the tests' 281 games. In a trial of one game in each town, under the old rule for ties, it did at all but one of 39,996 elections. He falls short in two ways, and survey.tests has examples of both:
 
 - **Now and then, no draft frees a ward.** Searches for lopsided towns got an election with 6 against 15, and a gap of 12 at some point in a game.
 - **He can miss a house that needs a detour,** or another of its shortest ways. In the trial that was at one election in 250, and never with a gap over five.
@@ -106,7 +109,7 @@ The owner has settled that a gap of five is close enough, that a rare wider one 
 | words.stet, remarks.stet, news.stet | What the page, the clerk and the newspaper say. |
 | views/ | Each part of the page, with its styles and tests beside it. |
 
-A game is saved as its list of moves, which is replayed. So a change to the arrivals or the clerk would change saved games and links, which ledger.tests watches for. A game that was begun before the clerk could redraw keeps to handovers, and its wards can end up far from equal. If the game that was last opened can't be read or replayed, the player is told, and gets a new town beside it.
+A game is saved as its list of moves, which is replayed. So a change to the arrivals, the clerk or the count would change saved games and links, which ledger.tests watches for. Such a change is a new edition of the rules (editions.stet), and each game keeps its own. A tab that's still running an earlier page takes a newer game for unreadable, and leaves it as it is unless the player deletes it there. A game that was begun before the clerk could redraw keeps to handovers, and its wards can end up far from equal. If the game that was last opened can't be read or replayed, the player is told, and gets a new town beside it.
 
 Each game has a key of its own in the browser, and the one from before the archive is still under "game". A finished game's rosettes are saved with it, under a checksum, so that My towns needn't replay anything. A change to the goals would have to change that checksum too (entry.stet). In Chromium, with 200 finished games, loading took about 290 ms and a late move 40 ms, against 230 and 30 before the archive. The list opened in 160 ms, and in 180 with 5,000 games.
 
