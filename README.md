@@ -50,37 +50,39 @@ These must always hold:
 
 ## The rules that it keeps
 
-These are proved, for calls that don't panic. The files are in site/src/rules.
+These are proved, unless the code panics, which means that it stops with an error. The files are in site/src/rules.
 
 | Rule | What's proved |
 |-|-|
-| Every house is in exactly one ward. | The map has one ward for each plot, so nothing else can be written (wards.stet). |
-| Every ward stays connected. | Each ward keeps its hall, and each of its plots can be walked to from there without leaving the ward. This is checked on every change, and a map that fails isn't adopted. The check is proved to pass every whole map, and no broken one (wards.stet). |
-| The clerk moves a boundary only to improve the balance. | Each change lowers the sum of the squares of all five populations, and never makes the largest ward larger or the smallest smaller. A handover between two wards also narrows the gap between them. He checks every change before he adopts it, and it's proved that his checks are enough, and that he comes to an end (clerk.stet). |
-| He never misses a house on a border. | After each move, no house could go to a ward that it touches, alone or with any more of its ward's land, so as to narrow the gap between the two and keep both whole (borders.stet). No limit on the gap is proved: see below. |
+| Every house is in exactly one ward. | The map holds one ward for each plot, and has no way to give a plot two, or none (wards.stet). |
+| Every ward stays connected. | Each ward keeps its hall, and each of its plots can be walked to from there without leaving the ward. This is checked on every change, and a map that fails isn't adopted. The check is proved to pass every map whose wards are connected, and no other (wards.stet). |
+| The clerk moves a boundary only to improve the balance. | Each change brings the wards closer to equal, as measured by the sum of the squares of their populations. None makes the largest ward larger or the smallest smaller, and a handover between two wards narrows the gap between them. He checks every change before he adopts it. It's proved that his checks are enough, and that he always finishes (clerk.stet). |
+| He never misses a house on a border. | He doesn't stop while he could narrow the gap between two wards, and keep both connected, by moving a house on their border, with or without other land (borders.stet). No limit on the gap is proved: see below. |
 | He doesn't look at preferences. | The new boundaries depend only on the old ones, and on how many people live on each plot, lodgers included (town.stet, game.stet). |
-| His minutes are true. | Each has exactly the land that one change moved. A handover's has its two wards, their populations and the people who moved, and a redrawing's has every ward's population before and after. Taken in order, they lead from the map before the move to the map after it (clerk.stet, game.stet). |
+| His minutes are true. | The minutes list his changes in order, from the map before the move to the map after it. Each has the right land, wards and numbers of people (clerk.stet, game.stet). |
 | A pleased household has one lodger. | A house holds its family, and one more just when its wish is next door. Nobody lives anywhere else (town.stet). |
 | Votes add up to the number of residents. | A ward's votes for a wish are the people who live in it and have that wish. So they add up in each ward and in the whole town, wherever the boundaries run (election.stet). |
 | Every ten turns, the wards choose the next buildings. | There's one election for each ten turns, on the map that the clerk has just drawn. No wish has more votes than a ward's winner, and the five winners are the next five tiles (election.stet, game.stet). |
-| A tie is settled at the hall. | A household chooses just when one in the ward wants a tied building, and its wish wins. It's the nearest of those to the hall, and of equally near ones, the one on the lowest plot. In an older game none chooses, and the cheaper building wins (election.stet). Measuring the distance is only tested. |
-| A preview calls the election. | Wherever a tenth household can go, a poll of the previewed town is the election that building there brings, and its winners are the buildings that are ordered (aim.stet, in site/src). |
-| A move places one tile. | It's allowed just when there's a tile in hand and the plot is vacant, and for a building, in its own ward unless that's full. It fills no other plot, and uses up one turn or that building's own order. A refused move changes nothing (game.stet). |
+| A tie is settled at the hall. | Of the ward's households that want a tied building, the one nearest the hall gets its wish. Among equally near ones, it's the one on the lowest-numbered plot. No household chooses unless there's a tie, and in an older game parks win it, and then markets (election.stet). Measuring the distance is only tested. |
+| A preview calls the election. | If a tenth household is built on the plot that was previewed, the election has the preview's votes and winners, and those are the next buildings (aim.stet, in site/src). That the page builds on the previewed plot isn't proved, and it may not if mouse and keys are on different plots. |
+| A move places one tile. | The tile in hand can go on any vacant plot, except that a building must go in its own ward unless that's full. A move fills that plot alone, and uses up that tile alone. A refused move changes nothing (game.stet). |
 | A game can always be finished. | There's always somewhere to put the tile in hand. It ends only after forty turns, with as many of each building standing as were won (game.stet). |
-| The two towns can be fairly compared. | The town got is the elections' winners, or before the first, those of a vote today. The town wanted shares out as many buildings by the wishes of today's residents. No share is off by a whole building, and moving one between wishes would come no closer (comparison.stet). |
-| Any move shows the town that it gave. | The game that's kept for each move is what comes of playing the moves up to it, in that town and with that clerk and rule for ties. A list of moves is refused only if one of them is. A copy has the same town, commission, clerk and rule for ties, and just the moves up to the chosen one (ledger.stet). |
-| A link holds its game. | Any game that could be played reads back from its link, with its clerk and its rule for ties, and no link gives a game with a forbidden move (link.stet). |
-| The archive loses nothing. | Building adds one move to a game, and Undo takes off its last. Neither of those, nor starting, opening or deleting a game, changes any other that has a move or is unreadable, and each marks all that it changed for saving. Taking in another tab's save keeps this tab's unsaved version too (archive.stet). |
+| The two towns can be fairly compared. | "The town they got" has the elections' winners, or before the first, those of a vote today. "The town they wanted" shares out as many buildings by the wishes of today's residents. No share is off by a whole building, and moving one between wishes would come no closer (comparison.stet). |
+| Any move shows the town that it gave. | The town for each move comes of replaying the moves up to it, in order, with the game's own clerk and rule for ties. A copy has the same town, commission, clerk and rule for ties, and just the moves up to the chosen one (ledger.stet). The replay's steps are only tested: see below. |
+| A link holds its game. | If a game can be replayed, its link gives back the same town, commission, moves, clerk and rule for ties. No link gives a game that can't be replayed (link.stet). |
+| Using one game loses no moves from another. | Building adds one move to a game, and Undo takes off its last. Building, undoing, starting, opening and deleting spare every other game that has a move or is unreadable, and whatever they change is marked for saving. If another tab saves a game that has unsaved changes here, both versions are kept (archive.stet). A game with no moves isn't protected, even while another tab is showing it: see REVIEWS.md. |
 | Looking changes nothing that's saved. | Going to a move, watching, arriving by a link, leaving one and catching up with another tab never write to the browser's storage. One function does all the writing, and Delete waits for a yes (timeline.stet, sharing.stet, session.stet, shelf.stet and app.stet, in site/src). |
 
 These are only tested:
 
 - Which plots are neighbors, and how many steps apart two are, which the proofs take as given. The tests try every pair.
+- That each step of a replay makes its move as it was first played, and that a game can be replayed just when all its moves are allowed. Looking back, saved games and links all rest on this.
+- That a saved game or a link leads to the same town in a later version of the page.
 - That nothing panics. The tests start all 9,999 towns, and play some hundreds of whole games.
 - The houses that the clerk reaches across empty land, which improvement he picks, how much empty land goes with it, when he redraws, and how close the wards end up.
 - Who arrives, the line of tiles to come, and the goals.
 - Reading and writing the browser's storage, noticing another tab's changes, and the order and rosettes in My towns. A browser has no lock, so two tabs that change one game within a few milliseconds could lose a move.
-- That the page shows and copies the chosen move, that building and Undo are off at an earlier move and in a shared town, and that a link that's cut short is refused.
+- That the page shows and copies the chosen move, and builds in, undoes or deletes the right game. That building and Undo are off at an earlier move and in a shared town, and that a link that's cut short is refused.
 - That each commission's three rosettes can be won in one game. The tests show it for town 1 alone. Under the old rule for ties, a trial search won all three in 84 of 90 commissions, in 30 towns, and two in the rest.
 - Everything that the page shows. Page tests read back the poll, the flags, the stars and their labels, the newspaper, the two towns and the final report, count the houses on the map at each election of a whole game, and compare each of its moves, looked back at, with what it showed when it was played. What's shown if the browser won't copy a link was only tried by hand.
 
