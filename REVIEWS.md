@@ -36,3 +36,36 @@ All of this was on the built page, in Chromium, and found nothing else.
 ### What the proofs permit
 
 In a scratch copy, each of two slips passed the proofs of the files that it concerns. With one, a replay skips a forbidden move (`after`, in ledger.stet, which the claim shares with the code). With the other, every link is refused (`Ledger.replay`, which has no claim). The committed code does neither, and README.md now says that those parts are only tested.
+
+## 2027-01-08, a second review, at fce514d
+
+The code is as it was for the review above, so its two bugs are still open. This one looked elsewhere, and found two small ones in what the page shows. No move was lost, and no goal or rosette was wrong.
+
+### Bugs, worst first
+
+**3. During Watch, a house's tooltip goes on giving an old ward, and says that it settles a tie when it doesn't.**
+
+- **Input.** In town 1, build on 55 45 36 82 56 47. Press Watch, and at once rest the mouse on plot 43. Leave it there until the page says "Today: move 6 of 6".
+- **Right answer.** The tooltip reads "The Novaks, 2 people for markets, in Adder", or goes away. README.md says that "a house's label gives the town as it stands". The clerk has just moved that house to Adder, where the Dunwoodys have the star, and Earthworm isn't tied.
+- **What it did.** It still read "The Novaks, 2 people for markets, in Earthworm, settles the tie", as at move 2, and stayed so after Watch had ended. A tooltip likewise misses a lodger or a star that comes while it's open. The map, the poll and the label that a screen reader gets were right.
+
+**4. The page can overflow 1280 by 650 with only three or four changes.** This widens bug 2, which needed six.
+
+- **Input.** In a window of that size, start town 6041, and build on 68 67 66 57 58 75 74 77 76 59 18 48 84 82 45 56 83. Or start town 6, build on 1 4 2 5 8 7 9 10 6 13, and close the newspaper.
+- **Right answer.** It all fits, as TICKET.md says.
+- **What it did.** Both got a scroll bar. Town 6041 has three changes, two of them redrawings, and was 665 pixels high, with the bottom of the clerk's panel cut off. Town 6 has four changes while the tile in hand says "The ward is full, so build it anywhere", and was 652. The page overflowed in 4 of 210 games, and only one of those had six changes.
+
+### For the owner to decide
+
+- **Should the newspaper mark parks as the whole town's winner when the town is tied?** In town 1, build on 40 27 80 37 69 72 24 75 70 64 25 49 89 63 54 53 76 12 44 61 57 29 58 62 71. The second election's "Whole town" row has 26, 26 and 14. Only the parks' 26 is underlined, as a winner's is, and nothing says why. That's the old rule for ties, in a new game. The row decides nothing, and the ticket speaks only of wards, so I haven't counted it as a bug.
+
+### What I tried
+
+All of this was on the released page, in Chromium, and found nothing else.
+
+- **The other panels.** 210 whole games, scattered, huddled and packed, under all three commissions. At each move, a checker of my own compared the tile in hand, the line of tiles, the open plots, the calendar and the goals with the map and the newspapers. It checked My towns' rosettes at the end.
+- **Games from earlier pages.** I built dae1dc3, a775364 and 6e854e9, and played five games in each. Today's page showed the same houses, wards, poll, minutes and two towns at every move. A tab of 6e854e9 and a tab of today's took turns in one game, and lost nothing.
+- **Three tabs at random.** 1,900 clicks, taps, keys, links and reloads, with one tab a phone. After each, no saved game had changed but by the move, Undo or Delete that was asked for. Also a frozen tab, one brought back by Back, and a Delete that was answered after another tab had moved.
+- **Stray input.** Ctrl+Z inside dialogs and the town's number, and Ctrl+Shift+Z. Double clicks on Open, Cancel, "See the map", "Play it again" and "Back to town". Undo, the timeline or another game between a finger's two taps. Opening a game or a link during Watch, and jerking the timeline about while the wards wriggle.
+- **Other settings.** Thirteen windows from 320 to 3,440 pixels wide, dark mode and reduced motion. "Copy link" over plain HTTP, and with the clipboard refused.
+- **A full browser.** With 15,983 finished games, the page loaded in 1.7 s, and a move or My towns took about half a second at most. It warned when it couldn't save, and the warning went once a game was deleted.
