@@ -1,6 +1,6 @@
 import random
 import test_tabs { BrowserTab, css, open_blank_tab, open_tab }
-import ./helpers { everything_saved, fountain_town, look_at, play, saved_game, start_town }
+import ./helpers { carry_over, everything_saved, fountain_town, look_at, play, saved_game, start_town }
 import ./rules/entry { Entry }
 import ./rules/ledger
 
@@ -10,14 +10,6 @@ fn games_in(tab: BrowserTab) -> Map<Text, List<Plot>> {
   found =
     everything_saved(tab).filter_map(((key, text)) => (key, (try ledger.parse(try text)).moves))
   Map.of(found, pair => pair)
-}
-
-// A test can't put a tab to sleep, so these are in two browsers, and one's storage is carried over.
-fn carry_over(from: BrowserTab, to: BrowserTab, is_heard: Bool) {
-  keys = from.stored_keys(:local) + to.stored_keys(:local)
-  for key in Set.of(keys) {
-    to.store(:local, key, from.stored(:local, key), is_heard: is_heard)
-  }
 }
 
 type Deed = build | undo | start | play_on | open

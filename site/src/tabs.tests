@@ -1,7 +1,8 @@
 // What one tab may do to the game that another is showing.
 import codec
+import random
 import test_tabs { BrowserTab, css, in_row, open_tab, wait }
-import ./helpers { label_of, my_towns, play, start_town }
+import ./helpers { carry_over, label_of, my_towns, play, start_town }
 
 with test_tabs
 
@@ -82,4 +83,59 @@ test "a tab says so when its game is deleted in another, whether or not that had
   wait(10m)
   expect one.is_visible("Upper Fidget") and one.is_visible(deleted)
   expect my_towns(one) == [town_3] and not other.is_visible(deleted)
+}
+
+type Deed = build | undo | start | open | delete
+
+fn town_in(tab: BrowserTab) -> Text { tab.texts(css(".calendar .town"))[0] }
+
+// Wakes a tab, which has to be in the town that it was left in, or else say that it was deleted.
+fn expect_in_its_game(tab: BrowserTab, town: Str, gone: Set<Text>) {
+  _ = my_towns(tab)
+  if not tab.is_visible(deleted) {
+    expect town_in(tab) == town
+    return
+  }
+
+  expect gone.has(town)
+  while tab.count(css(".toast")) > 0 { tab.click(css(".toast:first-of-type button")) }
+}
+
+test "awake or asleep, a tab leaves its game only if that's deleted, and then it says so" {
+  set_time_limit(240s)
+  var rng = random.new(each(1..=6)), gone = Set<Text>()
+  tabs = [0, 1, 2].map(number => open_tab("/", browser: "browser {number}"))
+  for tab in tabs { tab.set_frame_rate(4) }
+  var towns = tabs.map(town_in), turn = 0
+  for step in 0..30 {
+    if rng.below(2) == 0 { turn = rng.below(tabs.size) }
+    tab = tabs[turn]
+    expect_in_its_game(tab, towns[turn], gone)
+    others = my_towns(tab)
+      .map(row => "{row.cut_text(" / ").0}")
+      .filter(title => not title.starts_with(towns[turn]))
+    match (Deed.all[rng.below(Deed.all.size)], rng.choice(others)) {
+      (:build, _) => play(tab, [45])
+      (:undo, _) => if tab.is_enabled("Undo") { tab.click("Undo") }
+      (:open, some(title)) => open_town(tab, title)
+      (:delete, some(title)) => {
+        delete_town(tab, title)
+        gone.add(title.cut(',').0)
+      }
+      // Each of these towns has a name of its own.
+      else => start_town(tab, step + 2)
+    }
+
+    towns[turn] = town_in(tab)
+    for at, other in tabs {
+      if at != turn { carry_over(tab, other, is_heard: at == 0) }
+    }
+  }
+
+  for at, tab in tabs { expect_in_its_game(tab, towns[at], gone) }
+
+  // No empty town is listed once every tab has left it.
+  for row in my_towns(tabs[0]).filter(row => row.ends_with("/ 0 moves")) {
+    expect tabs.any(tab => row.starts_with(town_in(tab)))
+  }
 }
