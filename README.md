@@ -34,6 +34,7 @@ These must always hold:
 - A move that's looked back at, copied or opened by link shows exactly the town that playing those moves gave. So a game keeps the clerk and the rule for ties that it was begun with.
 - Looking back, watching and opening links never change a saved game.
 - No game loses a move or disappears unless the player undoes or deletes it, even with two tabs open.
+- Nothing that's done in one tab takes another tab out of its game, except deleting that game, and then that tab says so.
 
 ### Where the brief was silent
 
@@ -44,7 +45,9 @@ These must always hold:
 - A house's label gives the town as it stands. If a preview would build the starred house or move it to another ward, the label goes on to say so, and still ends with "settles the tie".
 - Moving the timeline by hand pauses Watch. A link holds the whole game, whichever move is showing.
 - "Play it again" begins a new game, so it has today's clerk and today's rule for ties.
-- Each tab stays in its own game, until that's deleted. A reload shows the one that was last opened in any tab. A tab that has fallen behind catches up, in place of building, undoing or deleting in a game that has changed.
+- A reload shows the game that was last opened in any tab. A tab that has fallen behind catches up, in place of building, undoing or deleting in a game that has changed.
+- An empty town that one tab leaves is no longer saved. Another tab that's showing it keeps it and lists it, and saves it again with its first move.
+- A tab whose game is deleted goes to the most recently changed one, and its message stays until it's dismissed. In a shared town, the message waits for "Back to my town".
 - The archive has no limit but the browser's room, which is about 5 MB, or thousands of games. A new player's first town is listed from its first move.
 - Moves that the browser won't save are kept in the tab, and saved with the next change that finds room. If another tab has changed that game meanwhile, both versions are kept.
 
@@ -70,7 +73,8 @@ These are proved, unless the code panics, which means that it stops with an erro
 | The two towns can be fairly compared. | "The town they got" has the elections' winners, or before the first, those of a vote today. "The town they wanted" shares out as many buildings by the wishes of today's residents. No share is off by a whole building, and moving one between wishes would come no closer (comparison.stet). |
 | Any move shows the town that it gave. | The town for each move comes of replaying the moves up to it, in order, with the game's own clerk and rule for ties. A copy has the same town, commission, clerk and rule for ties, and just the moves up to the chosen one (ledger.stet). The replay's steps are only tested: see below. |
 | A link holds its game. | If a game can be replayed, its link gives back the same town, commission, moves, clerk and rule for ties. No link gives a game that can't be replayed (link.stet). |
-| Using one game loses no moves from another. | Building adds one move to a game, and Undo takes off its last. Building, undoing, starting, opening and deleting spare every other game that has a move or is unreadable, and whatever they change is marked for saving. If another tab saves a game that has unsaved changes here, both versions are kept (archive.stet). A game with no moves isn't protected, even while another tab is showing it: see REVIEWS.md. |
+| Using one game loses no moves from another. | Building adds one move to a game, and Undo takes off its last. Building, undoing, starting, opening and deleting spare every other game that has a move or is unreadable, and whatever they change is marked for saving. If another tab saves a game that has unsaved changes here, both versions are kept (archive.stet). |
+| Another tab doesn't take my town. | When a tab takes in that another game was saved or removed, it stays in its own. If its own was only left, it keeps the town, commission, clerk and rule for ties (archive.stet). Finding out whether a game was left or deleted, and telling the player, are only tested. |
 | Looking changes nothing that's saved. | Going to a move, watching, arriving by a link, leaving one and catching up with another tab never write to the browser's storage. One function does all the writing, and Delete waits for a yes (timeline.stet, sharing.stet, session.stet, shelf.stet and app.stet, in site/src). |
 
 These are only tested:
@@ -113,6 +117,6 @@ The owner has settled that a gap of five is close enough, that a rare wider one 
 
 A game is saved as its list of moves, which is replayed. So a change to the arrivals, the clerk or the count would change saved games and links, which ledger.tests watches for. Such a change is a new edition of the rules (editions.stet), and each game keeps its own. A tab that's still running an earlier page takes a newer game for unreadable, and leaves it as it is unless the player deletes it there. A game that was begun before the clerk could redraw keeps to handovers, and its wards can end up far from equal. If the game that was last opened can't be read or replayed, the player is told, and gets a new town beside it.
 
-Each game has a key of its own in the browser, and the one from before the archive is still under "game". A finished game's rosettes are saved with it, under a checksum, so that My towns needn't replay anything. A change to the goals would have to change that checksum too (entry.stet). In Chromium, with 200 finished games, loading took about 290 ms and a late move 40 ms, against 230 and 30 before the archive. The list opened in 160 ms, and in 180 with 5,000 games.
+Each game has a key of its own in the browser. A new player's first town is under "game", as is the one from before the archive. "game.removed" says whether each of the last 100 games to go was left or deleted. Where there's no such note, because of a very long sleep, a full browser or an earlier page, a tab takes a town that it knew as empty to have been left, and any other to have been deleted. A finished game's rosettes are saved with it, under a checksum, so that My towns needn't replay anything. A change to the goals would have to change that checksum too (entry.stet). In Chromium, with 200 finished games, loading took about 290 ms and a late move 40 ms, against 230 and 30 before the archive. The list opened in 160 ms, and in 180 with 5,000 games.
 
 The page uses Stet's look, icons, dialogs, toasts, tooltips and shortcuts, and extra/data_table for the election returns and My towns. It leaves out extra/undo, since dropping the last saved move is enough, and still works after a reload. The poll is a bar chart, so it doesn't use extra/data_table. The timeline is the browser's own slider, since it has one thumb. The archive doesn't use `storage.records`, which can't check a record's newest version as it saves.

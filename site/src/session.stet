@@ -18,6 +18,9 @@ const first_town = Ledger(1, :fountains)
 
 const changed_elsewhere = "Another tab has just used that game, so nothing was done."
 
+// Whether another tab has deleted this one's game, and the player is yet to be told.
+var is_deletion_untold = false
+
 live saved_history = shelf.open_game?.history()
 live has_saved_game = @saved_history is not none
 pub live is_unreadable = shelf.open_key is not none and not @has_saved_game
@@ -51,6 +54,19 @@ task report_unreadable_game {
   )
 }
 
+// A shared town stays on the screen, so there the news waits for "Back to my town".
+task report_deleted_game {
+  run while @is_deletion_untold and not sharing.is_shared
+
+  toasts.show(
+    "The game that this tab was showing was deleted in another tab.",
+    kind: :warning,
+    duration: 0s,
+  )
+
+  @is_deletion_untold = false
+}
+
 // A forecast doesn't count toward a goal.
 pub fn has_met(goal: Goal) -> Bool {
   not @outcome.is_forecast and goal.is_met(@outcome, @current.town.pleased_households())
@@ -67,7 +83,7 @@ pub fn place(plot: Plot) {
   if @has_saved_game {
     shelf.build(plot)
   } else {
-    shelf.begin(Ledger { ..first_town, moves: [plot] })
+    shelf.begin_first_town(Ledger { ..first_town, moves: [plot] })
   }
 
   if @current.elections.size > elections_held { dialogs.announce(:gazette(elections_held)) }
@@ -87,6 +103,12 @@ pub fn play_on() { begin(@record.up_to(timeline.move)) }
 fn begin(take game: Ledger) {
   shelf.catch_up()
   shelf.begin(game)
+  show_chosen_game()
+}
+
+// The player has left the last game, and so needn't hear what became of it.
+fn show_chosen_game() {
+  @is_deletion_untold = false
   back_to_my_town()
 }
 
@@ -104,7 +126,7 @@ pub fn show_my_towns() {
 
 pub fn open(key: Str) {
   shelf.catch_up()
-  if shelf.open(key) { back_to_my_town() } else { toasts.show(changed_elsewhere) }
+  if shelf.open(key) { show_chosen_game() } else { toasts.show(changed_elsewhere) }
 }
 
 // The open game can't be deleted, unless it's unreadable and so isn't the one that shows.
@@ -127,6 +149,8 @@ pub action delete(key: Text, question: Text, detail: Text) {
   shelf.delete(key)
 }
 
+pub fn note_deletion() { @is_deletion_untold = true }
+
 // Someone who's looking back can go on doing so while another tab plays the same game.
 pub fn follow_other_tab(is_same_game: Bool) {
   if sharing.is_shared { return }
@@ -136,7 +160,7 @@ pub fn follow_other_tab(is_same_game: Bool) {
 // A tab that was asleep may be showing an old game. Then it only catches up.
 fn was_behind() -> Bool {
   has_moved_on = shelf.catch_up()
-  if has_moved_on {
+  if has_moved_on and not @is_deletion_untold {
     toasts.show("The game has moved on in another tab. Here’s how it stands.")
   }
 

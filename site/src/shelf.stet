@@ -1,23 +1,33 @@
 // Keeps the archive in the browser. Each game has a key of its own, so that neither damage nor
 // another tab's save can spoil the others.
+import json { Json }
 import page
 import storage
-import ./rules/archive { Archive, Kept }
+import ./rules/archive { Archive, Kept, Removal }
 import ./rules/entry
 import ./rules/island { Plot }
 import ./rules/ledger { Ledger }
 import ./session
 
-// Before the archive there was only one game, which is still under this key.
+// A new player's first town goes under this key, so that two tabs that show it are in one game. So
+// did the only game that was kept before the archive.
 const first_key = "game"
 const bookmark_key = "game.open"
+
+// A tab that finds its game gone looks here for the reason. Only the latest are kept, so that the
+// towns that were left don't fill the browser.
+const notes_key = "game.removed"
+const notes_kept = 100
+
+data Note { game: Text, why: Removal }
+Note is Json { is_saved = true }
 
 // An archive, with the texts that the browser held when it was last compared with them.
 data Shelf { kept: Archive, texts: Map<Text, Text> = Map() }
 
 // The bookmark is read only as the page loads. If a tab followed the others from game to game, a
 // click that was meant for one could land in another.
-var shelf = caught_up(Shelf { kept: Archive(Storage.get(:local, bookmark_key)) })
+var shelf = loaded()
 var is_bookmark_saved = true
 live other_tabs = storage.watch(first_key, on.outside_change: catch_up())
 
@@ -33,6 +43,11 @@ pub fn catch_up() -> ignorable Bool {
 
   before = copy (@open_key, @open_game)
   @shelf = caught_up(@shelf)
+  if before.1 is not none and @open_key is none {
+    @shelf.kept.fall_back(new_key())
+    session.note_deletion()
+  }
+
   has_moved_on = (@open_key, @open_game) != before
   if has_moved_on {
     session.follow_other_tab(is_same_game: @open_key == before.0)
@@ -41,8 +56,15 @@ pub fn catch_up() -> ignorable Bool {
   has_moved_on
 }
 
-pub fn begin(game: Ledger) {
-  @shelf.kept.begin(new_key(), game)
+pub fn begin(game: Ledger) { begin_under(new_key(), game) }
+
+// Saves the town that stood in for a game that was missing or unreadable.
+pub fn begin_first_town(game: Ledger) {
+  begin_under(if @open_key is none { @kept.bookmark } else { new_key() }, game)
+}
+
+fn begin_under(take key: Text, game: Ledger) {
+  @shelf.kept.begin(key, game)
   @is_bookmark_saved = false
   save()
 }
@@ -67,11 +89,19 @@ pub fn open(key: Str) -> Bool {
 }
 
 pub fn delete(key: Str) {
+  was_open = @open_key == key
   @shelf.kept.delete(key)
+  if was_open { @shelf.kept.fall_back(new_key()) }
   save()
 }
 
 fn new_key() -> Text { "{first_key}/{page.uuid()}" }
+
+fn loaded() -> Shelf {
+  var found = caught_up(Shelf { kept: Archive(Storage.get(:local, bookmark_key) else "") })
+  found.kept.fall_back(first_key)
+  found
+}
 
 fn caught_up(take known: Shelf) -> Shelf {
   var texts = Map<Text, Text>()
@@ -83,14 +113,22 @@ fn caught_up(take known: Shelf) -> Shelf {
   }
 
   for key, _ in known.texts {
-    if not texts.has(key) { known.kept.take_in(key, none, new_key()) }
+    if texts.has(key) { continue }
+    known.kept.take_in_removal(
+      key,
+      read_notes().last_where(note => note.game == key)?.why,
+      new_key(),
+    )
   }
 
-  known.kept.stay()
   Shelf { kept: known.kept, texts }
 }
 
 fn read(text: Str) -> Kept { :game(entry.parse(text) else return :unreadable) }
+
+fn read_notes() -> List<Note> {
+  json.try_decode<List<Note>>(Storage.get(:local, notes_key) else "[]") else []
+}
 
 // Whatever the browser refuses stays unsaved, and is tried again after the next change.
 fn save() {
@@ -124,10 +162,23 @@ fn move_bookmark() {
 fn remove_games() -> Bool {
   waiting = @kept.unsaved.size
   for key in copy @kept.unsaved {
-    if @kept.games.has(key) or not Storage.set(:local, key, none) { continue }
+    if @kept.games.has(key) { continue }
+
+    // The note comes first, since another tab may hear of the removal at once.
+    if @shelf.texts.has(key) and @kept.removals.get(key) is some(why) {
+      write_note(Note { game: key, why })
+    }
+
+    if not Storage.set(:local, key, none) { continue }
     _ = @shelf.texts.swap_remove(key)
     @shelf.kept.mark_saved(key)
   }
 
   @kept.unsaved.size < waiting
+}
+
+// A game is removed even if there's no room for its note, since that's how room is made.
+fn write_note(note: Note) {
+  notes = read_notes() + [note]
+  _ = Storage.set(:local, notes_key, json.encode(notes[max(notes.size - notes_kept, 0)..]))
 }

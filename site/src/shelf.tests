@@ -1,6 +1,8 @@
 import random
 import test_tabs { BrowserTab, css, open_blank_tab, open_tab }
-import ./helpers { carry_over, everything_saved, fountain_town, look_at, play, saved_game, start_town }
+import ./helpers {
+  carry_over, everything_saved, fountain_town, look_at, play, saved_game, start_town,
+}
 import ./rules/entry { Entry }
 import ./rules/ledger
 

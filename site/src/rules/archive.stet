@@ -5,13 +5,18 @@ import ./ledger { Ledger }
 
 pub type Kept = game(Entry) | unreadable
 
+// Why a game has gone. It's either been left with no moves, or deleted by the player.
+pub type Removal = left | deleted
+
 pub type Archive {
   // Each is under the key that the browser saves it by.
   pub readonly games: Map<Text, Kept> = Map(),
-  // The key of the game that was last opened.
-  bookmark: Text?,
+  // The key of this tab's game. A new player's first town isn't there until its first move.
+  pub readonly bookmark: Text,
   // The keys whose games have changed or gone since the browser last saved them.
   pub readonly unsaved: Set<Text> = Set(),
+  // Why those have gone, if they were readable, so that another tab may be showing them.
+  pub readonly removals: Map<Text, Removal> = Map(),
 }
 
 // Whether a game is unreadable or has a move, so that a player would miss it.
@@ -26,10 +31,14 @@ spec fn spares_the_rest(before: Archive, after: Archive, except: Str) -> Bool {
   }
 }
 
+spec fn is_same_town(first: Ledger, second: Ledger) -> Bool {
+  (first.number, first.commission, first.edition)
+    == (second.number, second.commission, second.edition)
+}
+
 // Whether two ledgers differ only in that the second has one more move.
 spec fn is_one_move_on(first: Ledger, second: Ledger) -> Bool {
-  (first.number, first.commission, first.edition)
-      == (second.number, second.commission, second.edition)
+  is_same_town(first, second)
     and second.moves.size == first.moves.size + 1
     and first.moves.is_prefix_of(second.moves)
 }
@@ -42,17 +51,15 @@ spec fn notes_each_change(before: Archive, after: Archive) -> Bool {
   }
 }
 
-pub fn Archive.new(bookmark: Text? = none) -> Archive { Archive { bookmark } }
+pub fn Archive.new(bookmark: Text) -> Archive { Archive { bookmark } }
 
 // It's none if the game is missing or unreadable.
 pub fn Archive.ledger_of(self, key: Str) -> Ledger? {
   if @games.get(key) is some(:game(kept)) { kept.ledger } else { none }
 }
 
-// The bookmark's game, or if that's gone, the one that was changed last.
 pub fn Archive.open_key(self) -> Text? {
-  if @bookmark is some(key) and @games.has(key) { return key }
-  @newest_first().first()
+  if @games.has(@bookmark) { @bookmark } else { none }
 }
 
 pub fn Archive.newest_first(self) -> List<Text> {
@@ -78,6 +85,9 @@ pub fn Archive.open(edit self, key: Str) {
   if not @games.has(key) { return }
   if @open_key() != key { @leave() }
   @bookmark = key
+
+  // This may be the last tab that has it.
+  if @is_empty(key) { @unsaved.add(key) }
 }
 
 pub fn Archive.build(edit self, key: Str, plot: Plot) {
@@ -111,12 +121,11 @@ pub fn Archive.delete(edit self, key: Str) {
   claim not @games.has(key)
   claim spares_the_rest(old self, self, key) and notes_each_change(old self, self)
 
-  _ = @games.swap_remove(key)
-  @unsaved.add(key)
+  @remove(key, :deleted)
 }
 
-// Takes in what another tab has saved under a key, which is none if it deleted the game. If this
-// tab has a version that it couldn't save, that goes on under the spare key.
+// Takes in what another tab has saved under a key, which is none if the game has gone. If this tab
+// has a version that it couldn't save, that goes on under the spare key.
 pub fn Archive.take_in(edit self, key: Str, found: Kept?, spare: Str) {
   require spare != key and not @games.has(spare)
   claim @games.get(key) == found and spares_the_rest(old self, self, key)
@@ -125,6 +134,12 @@ pub fn Archive.take_in(edit self, key: Str, found: Kept?, spare: Str) {
   }
 
   claim every other in old @unsaved { other == key or @unsaved.has(other) }
+
+  // This tab stays in its game, or in its own version of it.
+  claim @bookmark == old @bookmark or (old @open_key() == key and @bookmark == spare)
+  claim if old @open_key() is some(open) and (open != key or (old @unsaved).has(key)) {
+    @games.get(@bookmark) == (old @games).get(open)
+  }
 
   if @unsaved.has(key) and @games.get(key) is some(mine) {
     if @open_key() == key { @bookmark = spare }
@@ -136,19 +151,62 @@ pub fn Archive.take_in(edit self, key: Str, found: Kept?, spare: Str) {
   @mark_saved(key)
 }
 
-// Keeps the open game open, whichever is changed next.
-pub fn Archive.stay(edit self) {
-  claim @games == old @games and @unsaved == old @unsaved
+// Takes in that another tab has removed a game. If it only left the town that's open here, this tab
+// goes on holding it, and saves it again with its next move. A reason that isn't known is guessed.
+pub fn Archive.take_in_removal(edit self, key: Str, why: Removal?, spare: Str) {
+  require spare != key and not @games.has(spare)
+  claim spares_the_rest(old self, self, key)
+  claim if (old @unsaved).has(key) and (old @games).has(key) {
+    @games.get(spare) == (old @games).get(key) and @unsaved.has(spare)
+  }
 
-  @bookmark = @open_key()
+  // Only the deletion of this tab's own game takes away its town.
+  claim if old @ledger_of(@bookmark) is some(before) {
+    (@ledger_of(@bookmark) is some(after) and is_same_town(before, after))
+      or (key == old @bookmark and (why == :deleted or (why is none and before.moves.size > 0)))
+  }
+
+  // No other game is held on to.
+  claim if why == :deleted or key != old @bookmark { not @games.has(key) }
+
+  was_left = if why is some(reason) { reason == :left } else { @is_empty(key) }
+  var held: Kept? = none
+  if was_left
+      and key == @bookmark
+      and not @unsaved.has(key)
+      and @games.get(key) is some(:game(mine)) {
+    held = :game(Entry(mine.ledger.up_to(0), mine.changed))
+  }
+
+  @take_in(key, held, spare)
 }
 
-pub fn Archive.mark_saved(edit self, key: Str) { _ = @unsaved.swap_remove(key) }
+// If the open game has gone, opens the one that was changed last, or else waits at the spare key.
+pub fn Archive.fall_back(edit self, spare: Str) {
+  claim @games == old @games and @unsaved == old @unsaved
+  claim if old @open_key() is not none { @bookmark == old @bookmark }
+
+  @bookmark = @open_key() else @newest_first().first() else spare
+}
+
+pub fn Archive.mark_saved(edit self, key: Str) {
+  _ = @unsaved.swap_remove(key)
+  _ = @removals.swap_remove(key)
+}
+
+fn Archive.is_empty(self, key: Str) -> Bool {
+  @ledger_of(key) is some(game) and game.moves.is_empty()
+}
 
 // A game that has no moves isn't worth keeping.
 fn Archive.leave(edit self) {
   key = @open_key() else return
-  if @ledger_of(key) is some(game) and game.moves.is_empty() { @delete(key) }
+  if @is_empty(key) { @remove(key, :left) }
+}
+
+fn Archive.remove(edit self, key: Str, why: Removal) {
+  if @games.swap_remove(key) is some(:game(_)) { @removals[key] = why }
+  @unsaved.add(key)
 }
 
 fn Archive.write(edit self, key: Str, take game: Ledger) {

@@ -1,7 +1,7 @@
 type Step = begin(has_a_move: Bool) | open(u8) | build(Plot) | undo | delete(u8)
 
 test "an archive agrees with a plain list, which has the latest change first" (steps: List<Step>) {
-  var kept = Archive(), open = "first"
+  var kept = Archive("first"), open = "first"
   var model: List<(Text, List<Plot>)> = [("first", [])]
   kept.begin("first", Ledger(1, :markets))
   for count, step in steps {
@@ -44,7 +44,7 @@ test "an archive agrees with a plain list, which has the latest change first" (s
 
 test "a game that two tabs have changed is kept both ways, unless this tab had saved its own" {
   (is_saved, theirs) = (each(true, false), each(some(Kept.unreadable), none))
-  var kept = Archive()
+  var kept = Archive("a")
   kept.begin("a", Ledger(1, :markets))
   kept.build("a", 45)
   if is_saved { kept.mark_saved("a") }
@@ -58,9 +58,27 @@ test "a game that two tabs have changed is kept both ways, unless this tab had s
 }
 
 test "an unreadable game isn't taken for an empty one" {
-  var kept = Archive()
+  var kept = Archive("a")
   kept.take_in("a", :unreadable, "spare")
   expect kept.open_key() == "a"
   kept.begin("b", Ledger(1, :markets))
   expect kept.newest_first() == ["b", "a"]
+}
+
+test "a town that another tab removed is held on to if it was left, or seems to have been" {
+  (why, has_a_move, is_held) = each<(Removal?, Bool, Bool)>(
+    (:left, false, true),
+    (:left, true, true),
+    (:deleted, false, false),
+    (:deleted, true, false),
+    (none, false, true),
+    (none, true, false),
+  )
+  var kept = Archive("a")
+  kept.begin("a", Ledger(7, :markets))
+  if has_a_move { kept.build("a", 45) }
+  kept.mark_saved("a")
+  kept.take_in_removal("a", why, "spare")
+  expect kept.ledger_of("a") == if is_held { Ledger(7, :markets) } else { none }
+  expect kept.unsaved.is_empty()
 }
