@@ -1,5 +1,5 @@
-import test_tabs { css, open_blank_tab, open_tab, wait }
-import ./helpers { label_of, play }
+import test_tabs { BrowserTab, css, open_blank_tab, open_tab, wait }
+import ./helpers { label_of, leaders, open_saved_game, play, tied_term, winners }
 
 with test_tabs
 
@@ -39,4 +39,49 @@ test "a finger tries a plot with one tap, and builds with a second on the same p
   tab.tap(css("#plot-45"))
   expect label_of(tab, 45).starts_with("The Fairweathers")
   expect label_of(tab, 44).starts_with("Vacant")
+}
+
+// Town 1 before its tenth move, with the keyboard on the ninth house.
+fn before_the_election() -> BrowserTab {
+  tab = open_saved_game(tied_term[..8], edition: "hall_ties")
+  play(tab, tied_term[8..9])
+  tab
+}
+
+// Goes from plot 57 to plot 45, as the labels count them.
+fn arrow_to_45(tab: BrowserTab) {
+  for key in ["up", "left"] { tab.press(key) }
+  expect tab.is_focused(css("#plot-44"))
+}
+
+fn click_where_the_mouse_is(tab: BrowserTab) {
+  tab.pointer_down()
+  tab.pointer_up()
+}
+
+test "a click shows its own plot's preview first, if the keys have gone to another" {
+  tab = before_the_election()
+  tab.hover(css("#plot-41"))
+  arrow_to_45(tab)
+  expect leaders(tab) == "fountains parks parks markets fountains"
+  click_where_the_mouse_is(tab)
+  expect tab.is_visible("Today: move 9 of 9") and tab.count(css("#lot-41 .planned")) == 1
+  expect leaders(tab) == "fountains parks parks markets parks"
+  click_where_the_mouse_is(tab)
+  wait(1s)
+  expect label_of(tab, 41).starts_with("The Bellwethers")
+  expect winners(tab) == "fountain, park, park, market, park"
+}
+
+test "Enter or Space shows its own plot's preview first, if the mouse has gone to another" {
+  key = each("enter", "space")
+  tab = before_the_election()
+  arrow_to_45(tab)
+  tab.hover(css("#plot-41"))
+  tab.press(key)
+  expect tab.is_visible("Today: move 9 of 9") and tab.count(css("#lot-44 .planned")) == 1
+  tab.press(key)
+  wait(1s)
+  expect label_of(tab, 44).starts_with("The Bellwethers")
+  expect winners(tab) == "fountain, park, park, market, fountain"
 }
