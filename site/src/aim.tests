@@ -1,3 +1,4 @@
+import random
 import test_tabs { BrowserTab, css, open_blank_tab, open_tab, wait }
 import ./helpers { label_of, leaders, open_saved_game, play, tied_term, winners }
 
@@ -84,4 +85,57 @@ test "Enter or Space shows its own plot's preview first, if the mouse has gone t
   wait(1s)
   expect label_of(tab, 44).starts_with("The Bellwethers")
   expect winners(tab) == "fountain, park, park, market, fountain"
+}
+
+// The number in the id of the one plot or lot that matches.
+fn plot_matching(tab: BrowserTab, selector: Str) -> Int? {
+  if tab.count(css(selector)) == 0 { return none }
+  (try (try tab.attribute(css(selector), "id")).cut('-').1).to_int()
+}
+
+fn previewed(tab: BrowserTab) -> Int? { plot_matching(tab, ".lots > g:has(.planned)") }
+
+// A press on an open plot has to build there, or else show that plot's preview and build nothing.
+fn expect_press(tab: BrowserTab, plot: Int, builds: Bool, press: fn()) {
+  is_open = label_of(tab, plot).starts_with("Vacant")
+  moves = tab.count(css(".turn.past"))
+  press()
+  expect tab.count(css(".turn.past")) == if is_open and builds { moves + 1 } else { moves }
+  if not is_open { return }
+  expect if builds { label_of(tab, plot).starts_with("The ") } else { previewed(tab) == plot }
+  if builds { tab.press("ctrl+z") }
+}
+
+type Input = point | arrow | click | key | tap
+
+test "however mouse, keys and finger are mixed, a press never builds away from the preview" {
+  set_time_limit(240s)
+  var rng = random.new(each(1, 2, 3)), mouse = 45, held_back = 0
+  tab = open_tab("/")
+  tab.set_frame_rate(4)
+  tab.hover(css("#plot-{mouse}"))
+  tab.focus(css("#plot-{mouse}"))
+  for _ in 0..60 {
+    // The first of these plots has a house.
+    (shown, nearby) = (previewed(tab), 42 + rng.below(4))
+    focused = plot_matching(tab, ".plot:focus") else panic("no plot has the focus")
+    match Input.all[rng.below(Input.all.size)] {
+      :point => {
+        mouse = nearby
+        tab.hover(css("#plot-{mouse}"))
+      }
+      :arrow => tab.press(if nearby < focused { "left" } else { "right" })
+      :click => {
+        if (shown else mouse) != mouse and mouse != 42 { held_back += 1 }
+        expect_press(tab, mouse, (shown else mouse) == mouse, () => click_where_the_mouse_is(tab))
+      }
+      :key => {
+        key = ["enter", "space"][rng.below(2)]
+        expect_press(tab, focused, (shown else focused) == focused, () => tab.press(key))
+      }
+      :tap => expect_press(tab, nearby, shown == nearby, () => tab.tap(css("#plot-{nearby}")))
+    }
+  }
+
+  expect held_back > 0
 }
