@@ -10,7 +10,7 @@ It's a page of HTML and SVG, written in Stet. Stet's pages are experimental, and
 
 ## How to play
 
-- **Each turn, place a household** of one to four people, who want parks, markets or fountains. Point at a plot to see what the clerk would do and how the wards would then vote, and click to build. With a finger, tap once to try and again to build. The arrow keys and Enter work too.
+- **Each turn, place a household** of one to four people, who want parks, markets or fountains. Point at a plot to see what the clerk would do and how the wards would then vote, and click to build. With a finger, tap once to try and again to build. The arrow keys and Enter work too. While one plot's preview is showing, a click, Enter or Space on another open plot only tries that plot, and the next one builds.
 - **Every ten turns, each ward votes** for a building, which you place in that ward. A game has four elections.
 - **A tie is settled at the hall.** Of the ward's households that want one of the tied buildings, the one nearest its hall chooses, whatever its size. Distance is the fewest steps from plot to plot, across any ward's land, built on or not. Among equally near households, the lowest-numbered plot chooses. While the poll or a preview is tied, that house has a star on the map, and the newspaper names the household that chose.
 - **A household next door to its wish is pleased,** and takes in one lodger, who votes the same way.
@@ -22,6 +22,7 @@ These must always hold:
 
 - A wish with more votes than either of the others wins its ward, and a tie goes to one of the tied wishes.
 - The winners in the preview of a tenth household are the winners that the election then gives.
+- While a preview is showing, no tile is built on any other plot.
 
 ### The archive
 
@@ -67,7 +68,7 @@ These are proved, unless the code panics, which means that it stops with an erro
 | Votes add up to the number of residents. | A ward's votes for a wish are the people who live in it and have that wish. So they add up in each ward and in the whole town, wherever the boundaries run (election.stet). |
 | Every ten turns, the wards choose the next buildings. | There's one election for each ten turns, on the map that the clerk has just drawn. No wish has more votes than a ward's winner, and the five winners are the next five tiles (election.stet, game.stet). |
 | A tie is settled at the hall. | Of the ward's households that want a tied building, the one nearest the hall gets its wish. Among equally near ones, it's the one on the lowest-numbered plot. No household chooses unless there's a tie, and in an older game parks win it, and then markets (election.stet). Measuring the distance is only tested. |
-| A preview calls the election. | If a tenth household is built on the plot that was previewed, the election has the preview's votes and winners, and those are the next buildings (aim.stet, in site/src). That the page builds on the previewed plot isn't proved, and it may not if mouse and keys are on different plots. |
+| A preview calls the election. | If a tenth household is built on the plot that was previewed, the election has the preview's votes and winners, and those are the next buildings (aim.stet, in site/src). That the page builds on no other plot is only tested, with random mixes of mouse, keys and finger. |
 | A move places one tile. | The tile in hand can go on any vacant plot, except that a building must go in its own ward unless that's full. A move fills that plot alone, and uses up that tile alone. A refused move changes nothing (game.stet). |
 | A game can always be finished. | There's always somewhere to put the tile in hand. It ends only after forty turns, with as many of each building standing as were won (game.stet). |
 | The two towns can be fairly compared. | "The town they got" has the elections' winners, or before the first, those of a vote today. "The town they wanted" shares out as many buildings by the wishes of today's residents. No share is off by a whole building, and moving one between wishes would come no closer (comparison.stet). |

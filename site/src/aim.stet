@@ -50,9 +50,11 @@ pub fn leave(plot: Plot) {
   if @target == plot { @target = none }
 }
 
-// A finger can't hover, so its first tap shows the preview and its second builds.
+// A finger can't hover, so its first tap shows the preview and its second builds. So it is with any
+// press while another plot's preview is showing.
 pub fn choose(plot: Plot, is_touch: Bool) {
-  if is_touch and @target != plot and session.current.objection_to(plot) is none {
+  must_try_first = is_touch or @preview is not none
+  if must_try_first and @target != plot and session.current.objection_to(plot) is none {
     point_at(plot)
   } else {
     @target = none

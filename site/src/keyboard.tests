@@ -41,3 +41,11 @@ test "whatever has a tooltip can take the focus" with test_tabs {
   expect tab.count(css("[data-tip]")) > 0
   expect tab.count(css("[data-tip]")) == tab.count(css("button[data-tip], [data-tip][tabindex]"))
 }
+
+test "the preview goes when the focus leaves the island" with test_tabs {
+  tab = open_tab("/")
+  tab.press_in(css("#plot-45"), "left")
+  expect tab.count(css(".planned")) == 1
+  tab.press("tab")
+  expect tab.count(css(".planned")) == 0
+}

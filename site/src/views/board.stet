@@ -1,5 +1,6 @@
 // The map of the island. It's in three layers, so that a browser can repaint one without the
 // others.
+import browser
 import ../aim
 import ../drawing/bodies { Body, Shiver }
 import ../drawing/geometry { move_to, plot_center }
@@ -93,9 +94,17 @@ view PlotButton(plot: Plot) {
     tabindex={if plot == @tab_stop { 0 } else { -1 }}
     on.focus={@tab_stop = plot}
     on.keydown={follow_arrow(plot, event)}
-    on.blur={aim.leave(plot)}
+    on.blur={if not is_bound_for_a_plot(event.handle) { aim.leave(plot) }}
     on.click={aim.choose(plot, is_touch: event.touch)}
   ></button>
+}
+
+// A press on another plot takes the focus before its click comes, and that has to find the preview
+// as the player saw it.
+fn is_bound_for_a_plot(blur: EventHandle) -> Bool {
+  next =
+    browser.event_of(blur)?.as<FocusEvent>()?.related_target?.as<HTMLElement>() else return false
+  next.id.starts_with("plot-")
 }
 
 fn follow_arrow(from: Plot, event: KeyEvent) {
