@@ -1,4 +1,4 @@
-import test_tabs { BrowserTab, css, open_tab }
+import test_tabs { BrowserTab, css, open_tab, role, wait }
 import ../helpers { label_of, leaders, look_at, open_saved_game, play, start_town, tied_term }
 
 with test_tabs
@@ -126,10 +126,28 @@ test "on a phone, the star is large enough to see, and covers no number or heart
   set_time_limit(120s)
   tab = open_saved_game(crowded_tie, edition: "hall_ties")
   tab.resize(360, 740)
-  test_tabs.wait(1s)
+  wait(1s)
   expect tab.count(css(".lots > g:has(.tie-star) .heart")) == 1
   star = tab.bounding_box(css(".tie-star"))
   expect star.width >= 11.0 and star.height >= 11.0
   expect not tab.bounding_boxes(css(".lots .house text, .lots .heart"))
     .any(box => box.overlaps(star))
+}
+
+test "a tooltip that's open during Watch follows its house to another ward" {
+  tab = town_with(1, [55, 45, 36, 82, 56, 47])
+  tab.click("Watch")
+  tab.hover(css("#plot-42"))
+  wait(1.2s)
+  expect tab.is_visible("Looking back: move 2 of 6")
+  for said in tab.texts(role(:tooltip)) {
+    expect said == "The Novaks, 2 people for markets, in Earthworm, settles the tie"
+  }
+
+  today = "The Novaks, 2 people for markets, in Adder"
+  wait(1.9s)
+  expect tab.is_visible("Today: move 6 of 6")
+  for said in tab.texts(role(:tooltip)) { expect said == today }
+  wait(2s)
+  expect tab.texts(role(:tooltip)) == [today]
 }
