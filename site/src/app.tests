@@ -1,5 +1,5 @@
-import test_tabs { css, wait }
-import ./helpers { first_term, fountain_town, look_at, open_saved_game }
+import test_tabs { css, role, wait }
+import ./helpers { first_term, fountain_town, look_at, open_saved_game, play }
 
 with test_tabs
 
@@ -88,4 +88,48 @@ test "on a small phone, the buttons and My towns stay on the screen" {
   for box in tab.bounding_boxes(css(".masthead button, .timeline button, dialog, dialog button")) {
     expect box.x >= 0.0 and box.x + box.width <= 320.0
   }
+}
+
+table Upset        | moves_before: Int {
+  watch            | 6
+  other_tab_builds | 2
+  other_tab_undoes | 6
+  preview          | 5
+}
+
+test "a tooltip says what its house or tile does now, whatever has changed the town" {
+  set_time_limit(120s)
+  (subject, is_focused) = (each("#plot-42", "#in-line-0"), each(false, true))
+  upset = Upset.all[each(0..Upset.all.size)]
+
+  // A preview changes only houses, and it takes the mouse.
+  if upset == :preview and not (is_focused and subject == "#plot-42") { return }
+  tab = open_saved_game(fountain_town[..upset.moves_before], edition: "hall_ties")
+  other = test_tabs.open_tab("/")
+  tab.set_frame_rate(4)
+  if upset == :watch { tab.click("Watch") }
+  if is_focused {
+    tab.press("shift")
+    tab.focus(css(subject))
+  } else {
+    tab.hover(css(subject))
+  }
+
+  var truths = Set<Text?>()
+  for step in 0..4 {
+    wait(1.1s)
+    match upset {
+      :watch => {}
+      :other_tab_builds => play(other, [fountain_town[upset.moves_before + step]])
+      :other_tab_undoes => other.click("Undo")
+      :preview => tab.hover(css("#plot-{30 + step}"))
+    }
+
+    truth = tab.attribute(css(subject), "data-tip")
+    truths.add(truth)
+    for said in tab.texts(role(:tooltip)) { expect said == truth }
+  }
+
+  wait(2s)
+  expect truths.size > 1 and tab.count(role(:tooltip)) == 1
 }
