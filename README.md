@@ -43,7 +43,7 @@ These must always hold:
 - In a game that was begun before ties were settled at the hall, a tie goes to parks and then to markets, to the end of the game. So it does in that game's links and copies. No house has a star there, and the poll's note and "How to play" say which rule applies.
 - A ward that has no vacant plot may have its building anywhere.
 - "The town they wanted" shares out as many buildings as have been won, in proportion to today's residents.
-- A house's label gives the town as it stands. If a preview would build the starred house or move it to another ward, the label goes on to say so, and still ends with "settles the tie".
+- A house's label gives the town as it stands. If a preview would build the starred house or move it to another ward, the label goes on to say so, and still ends with "settles the tie". A tooltip whose text changes closes, and opens again with the new text.
 - Moving the timeline by hand pauses Watch. A link holds the whole game, whichever move is showing.
 - "Play it again" begins a new game, so it has today's clerk and today's rule for ties.
 - A reload shows the game that was last opened in any tab. A tab that has fallen behind catches up, in place of building, undoing or deleting in a game that has changed.

@@ -97,6 +97,11 @@ table Upset        | moves_before: Int {
   preview          | 5
 }
 
+// What a screen reader is told of a plot, or of a tile in line.
+fn truth_about(tab: test_tabs.BrowserTab, subject: Str) -> Text {
+  tab.attribute(css(subject), "aria-label") else tab.texts(css("{subject} .sr-only"))[0]
+}
+
 test "a tooltip says what its house or tile does now, whatever has changed the town" {
   set_time_limit(120s)
   (subject, is_focused) = (each("#plot-42", "#in-line-0"), each(false, true))
@@ -115,21 +120,21 @@ test "a tooltip says what its house or tile does now, whatever has changed the t
     tab.hover(css(subject))
   }
 
-  var truths = Set<Text?>()
+  var truths = Set.of([truth_about(tab, subject)])
   for step in 0..4 {
     wait(1.1s)
     match upset {
       :watch => {}
       :other_tab_builds => play(other, [fountain_town[upset.moves_before + step]])
       :other_tab_undoes => other.click("Undo")
-      :preview => tab.hover(css("#plot-{30 + step}"))
+      :preview => tab.hover(css("#plot-{[40, 30, 41, 32][step]}"))
     }
 
-    truth = tab.attribute(css(subject), "data-tip")
+    truth = truth_about(tab, subject)
     truths.add(truth)
     for said in tab.texts(role(:tooltip)) { expect said == truth }
   }
 
   wait(2s)
-  expect truths.size > 1 and tab.count(role(:tooltip)) == 1
+  expect truths.size > 1 and tab.texts(role(:tooltip)) == [truth_about(tab, subject)]
 }

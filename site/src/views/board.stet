@@ -13,6 +13,7 @@ import ../words
 import ./creatures { Creatures }
 import ./scenery { Scenery }
 import ./sprites { Building, Hall, House, TieStar }
+import ./tips { changing_tip }
 
 // The part of the drawing that shows.
 const left = -430.0
@@ -81,6 +82,8 @@ view PlotButton(plot: Plot) {
     words.lot(@town, plot)
   }
 
+  live tip = changing_tip(if @town.lots[plot] is :vacant { none } else { @label })
+
   <button
     id="plot-{plot}"
     class="plain plot"
@@ -88,7 +91,7 @@ view PlotButton(plot: Plot) {
     style.top="{(plot_center(plot).y - top) / height * 100.0}%"
     class.open={session.can_build and session.current.objection_to(plot) is none}
     aria-label={@label}
-    data-tip={if @town.lots[plot] is :vacant { none } else { @label }}
+    data-tip={@tip.text}
     on.pointerenter={if not event.touch { aim.point_at(plot) }}
     on.pointerleave={if not event.touch { aim.leave(plot) }}
     tabindex={if plot == @tab_stop { 0 } else { -1 }}

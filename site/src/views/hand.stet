@@ -6,6 +6,7 @@ import ../rules/wishes { Wish }
 import ../session
 import ../words
 import ./sprites { TileIcon }
+import ./tips { changing_tip }
 
 pub view Hand() {
   <section class="panel hand" class.idle={not session.can_build} aria-label="Your move">
@@ -70,24 +71,29 @@ view Queue() {
     <ol>
       for at, tile in @tiles key at {
         // The buildings come first, and the first order is the one in hand.
-        ward = session.current.orders.get(at + 1)?.ward
-        <li
+        <TileInLine
+          tile={tile}
+          ward={session.current.orders.get(at + 1)?.ward}
           id="in-line-{at}"
-          class.order={ward is not none}
-          data-tip={describe(tile, ward)}
           tabindex={if at == min(@tab_stop, @last) { 0 } else { -1 }}
           on.focus={@tab_stop = at}
           on.keydown.left={Window.focus("in-line-{max(at - 1, 0)}")}
           on.keydown.right={Window.focus("in-line-{min(at + 1, @last)}")}
-        >
-          <TileIcon tile={tile}/><span class="sr-only">{describe(tile, ward)}</span>
-          if ward is some(site) {
-            <span class="site ward-{site.name}" aria-hidden="true">{site.title}</span>
-          }
-        </li>
+        />
       }
     </ol>
   </div>
+}
+
+view TileInLine(tile: Tile, ward: Ward?, ...li) {
+  live tip = changing_tip(describe(tile, ward))
+
+  <li class.order={ward is not none} data-tip={@tip.text} ...>
+    <TileIcon tile={tile}/><span class="sr-only">{describe(tile, ward)}</span>
+    if ward is some(site) {
+      <span class="site ward-{site.name}" aria-hidden="true">{site.title}</span>
+    }
+  </li>
 }
 
 fn describe(tile: Tile, ward: Ward?) -> Text {
