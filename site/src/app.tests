@@ -79,6 +79,41 @@ test "at 1280 by 650, there's room for five minutes under a full line of tiles" 
   expect tab.count(css(".desk li")) == 5 and desk.y + desk.height <= 650.0
 }
 
+// A tab of 1280 by 650 in this town, after these moves. They count from 1, as the labels do.
+fn small_window(number: Int, moves: [Int], commission: Str = "fountains") -> test_tabs.BrowserTab {
+  game =
+    helpers.saved_game(moves.map(plot => plot - 1), commission: commission, edition: "hall_ties")
+  tab = test_tabs.open_blank_tab()
+  tab.store(:local, "game", game.replace(":1,", ":{number},"))
+  tab.resize(1280, 650)
+  tab.visit("/")
+  tab
+}
+
+fn bottom(tab: test_tabs.BrowserTab, selector: Str) -> F64 {
+  tab.bounding_boxes(css(selector)).map(box => box.y + box.height).max()
+    else panic("nothing matches")
+}
+
+const two_redrawings: List<Int> = [
+  68, 67, 66, 57, 58, 75, 74, 77, 76, 59, 18, 48, 84, 82, 45, 56, 83,
+]
+
+const six_changes: List<Int> = [1, 2, 8, 7, 14, 15, 16, 22, 24, 25, 10, 17, 35, 56, 23, 4]
+const full_ward: List<Int> = [1, 4, 2, 5, 8, 7, 9, 10, 6, 13]
+
+test "at 1280 by 650, the page fits with long minutes, or with a full ward's building in hand" {
+  set_time_limit(120s)
+  (number, moves, changes, part, ending) = each(
+    (6041, two_redrawings, 3, ".desk li:last-child", "Earthworm from 11 to 9."),
+    (900, six_changes, 6, ".desk li:last-child", "Adder (12) gives 3 people to Conger (6)."),
+    (6, full_ward, 4, ".held p:not(.note)", "The ward is full, so build it anywhere"),
+  )
+  tab = small_window(number, moves)
+  expect tab.count(css(".desk li")) == changes and tab.texts(css(part))[0].ends_with(ending)
+  expect bottom(tab, ".page, .desk") <= 650.0
+}
+
 test "on a small phone, the buttons and My towns stay on the screen" {
   set_time_limit(120s)
   tab = open_saved_game(first_term)
