@@ -1,5 +1,12 @@
+import random
 import test_tabs { css, role, wait }
 import ./helpers { first_term, fountain_town, look_at, open_saved_game, play }
+import ./remarks
+import ./rules/commissions { Commission }
+import ./rules/comparison
+import ./rules/game { Game }
+import ./rules/island { plots }
+import ./words
 
 with test_tabs
 
@@ -112,6 +119,47 @@ test "at 1280 by 650, the page fits with long minutes, or with a full ward's bui
   tab = small_window(number, moves)
   expect tab.count(css(".desk li")) == changes and tab.texts(css(part))[0].ends_with(ending)
   expect bottom(tab, ".page, .desk") <= 650.0
+}
+
+// A moment in a game, with how many letters the clerk's minutes and the verdict then have.
+data Position { number: Int, moves: List<Int>, minutes: Int, verdict: Int, is_ward_full: Bool }
+
+// Every position in a game whose tiles are packed together, which makes the most work for the
+// clerk.
+fn packed_game(number: Int) -> List<Position> {
+  var rng = random.new(number), played = Game(number), moves = List<Int>(), found = List<Position>()
+  corner = rng.below(island.plot_count)
+  nearest_first = plots.sorted_by(plot => island.distance(plot, corner))
+  while not played.is_over() {
+    open = nearest_first.filter(plot => played.objection_to(plot) is none)
+    plot = open[rng.below(min(open.size, 4))]
+    played.play(plot)
+    moves.push(plot + 1)
+    found.push(Position {
+      number,
+      moves,
+      minutes: played.amendments.sum(amendment => remarks.minute(amendment).size),
+      verdict: words.verdict(comparison.compare(played)).size,
+      is_ward_full: not played.orders.is_empty() and played.building_site() is none,
+    })
+  }
+
+  found
+}
+
+test "at 1280 by 650, the page fits at the wordiest moves of 300 packed games" {
+  set_time_limit(300s)
+  positions = List.filled_by(300, at => at + 1).flat_map(packed_game)
+  by_minutes = positions.sorted_by(position => -position.minutes)
+  wordiest = by_minutes[..6]
+    + by_minutes.filter(position => position.is_ward_full)[..3]
+    + positions.sorted_by(position => -position.verdict)[..3]
+  for at, position in wordiest {
+    tab = small_window(position.number, position.moves, commission: Commission.all[at % 3].name)
+    expect tab.is_visible("Today: move {position.moves.size} of {position.moves.size}")
+    expect bottom(tab, ".page, .panel") <= 650.0 and not tab.overflows_horizontally(css("html"))
+    tab.close()
+  }
 }
 
 test "on a small phone, the buttons and My towns stay on the screen" {
