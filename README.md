@@ -23,6 +23,7 @@ These must always hold:
 - A wish with more votes than either of the others wins its ward, and a tie goes to one of the tied wishes.
 - The winners in the preview of a tenth household are the winners that the election then gives.
 - While a preview is showing, no tile is built on any other plot.
+- At 1280 by 650, the page never needs scrolling. Long minutes scroll within the clerk's panel, by mouse, finger or keys, and a scroll bar or an arrow shows that there's more.
 
 ### The archive
 

@@ -27,6 +27,10 @@ main {
 
 @media (min-width: 66.01rem) {
   .map { grid-template-rows: 1fr auto; min-height: calc(100dvh - 4.6rem); }
+
+  /* The first column takes the window's height, and the clerk has what's left of it. */
+  main { align-content: stretch; }
+  .column:first-child { contain: size; align-self: stretch; min-height: 36rem; grid-template-rows: max-content max-content minmax(0, max-content); }
 }
 
 /* Without room for three columns, the tile in hand comes first, then the map, and then the rest. */

@@ -121,6 +121,34 @@ test "at 1280 by 650, the page fits with long minutes, or with a full ward's bui
   expect bottom(tab, ".page, .desk") <= 650.0
 }
 
+type Means = wheel | keys | finger
+
+test "minutes that don't fit can be read to their end, and the next begin at their top" {
+  set_time_limit(120s)
+  (number, moves) = each((6041, two_redrawings), (900, six_changes))
+  tab = small_window(number, moves)
+  (minutes, top) = (css("#minutes"), tab.bounding_boxes(css(".desk li"))[0].y)
+  expect bottom(tab, ".desk li") > bottom(tab, "#minutes") + 1.0
+  match Means.all[each(0..Means.all.size)] {
+    :wheel => tab.scroll_by(minutes, 0.0, 100.0)
+    :keys => {
+      tab.press_in(css("#plot-45"), "shift+tab")
+      expect tab.is_focused(minutes)
+      tab.press("end")
+    }
+    :finger => {
+      tab.finger_down(minutes, 100.0, 70.0)
+      tab.finger_move(minutes, 100.0, 0.0)
+      tab.finger_up()
+    }
+  }
+
+  expect test_tabs.becomes_true(5s, () => bottom(tab, ".desk li") <= bottom(tab, "#minutes") + 1.0)
+  look_at(tab, moves.size - 1)
+  look_at(tab, moves.size)
+  expect tab.bounding_boxes(css(".desk li"))[0].y == top
+}
+
 // A moment in a game, with how many letters the clerk's minutes and the verdict then have.
 data Position { number: Int, moves: List<Int>, minutes: Int, verdict: Int, is_ward_full: Bool }
 

@@ -5,6 +5,12 @@ import ../session
 live amendments = session.current.amendments
 
 pub view Desk() {
+  task begin_at_the_top {
+    restart on @amendments
+
+    Window.scroll("minutes", 0, 0)
+  }
+
   <section class="panel desk">
     <div class="speaker">
       <Portrait is_flustered={@amendments.size > 1}/>
@@ -13,7 +19,14 @@ pub view Desk() {
         <q>{remarks.remark(session.current)}</q>
       </div>
     </div>
-    <ol class="note" aria-label="Boundary changes" aria-live="polite">
+    // Several changes may need scrolling, so the keys have to reach them.
+    <ol
+      id="minutes"
+      class="note"
+      aria-label="Boundary changes"
+      aria-live="polite"
+      tabindex={if @amendments.size > 1 { 0 } else { none }}
+    >
       for at, amendment in @amendments key at { <li>{remarks.minute(amendment)}</li> }
     </ol>
   </section>
