@@ -1,6 +1,5 @@
 import widgets/dialog
 import widgets/toasts
-import widgets/tooltips
 import ./dialogs
 import ./keyboard
 import ./session
@@ -19,6 +18,7 @@ import ./views/notices { Notices }
 import ./views/poll { Poll }
 import ./views/report { Report }
 import ./views/timeline_bar { TimelineBar }
+import ./views/tips { Tips }
 import ./views/two_towns { TwoTowns }
 
 // Only the shelf writes to the browser's storage, and it deletes a game only once the player
@@ -46,6 +46,6 @@ view Page() {
     }
     <dialog.ConfirmDialog/>
     <toasts.ToastList/>
-    <tooltips.Tooltips delay={1s}/>
+    <Tips/>
   </div>
 }

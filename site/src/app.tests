@@ -243,7 +243,7 @@ test "a tooltip says what its house or tile does now, whatever has changed the t
 
     truth = truth_about(tab, subject)
     truths.add(truth)
-    for said in tab.texts(role(:tooltip)) { expect said == truth }
+    expect tab.texts(role(:tooltip)).all(said => said == truth)
   }
 
   wait(2s)

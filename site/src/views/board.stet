@@ -82,7 +82,7 @@ view PlotButton(plot: Plot) {
     words.lot(@town, plot)
   }
 
-  live tip = changing_tip(if @town.lots[plot] is :vacant { none } else { @label })
+  live tip = changing_tip("plot-{plot}", if @town.lots[plot] is :vacant { none } else { @label })
 
   <button
     id="plot-{plot}"

@@ -140,14 +140,31 @@ test "a tooltip that's open during Watch follows its house to another ward" {
   tab.hover(css("#plot-42"))
   wait(1.2s)
   expect tab.is_visible("Looking back: move 2 of 6")
-  for said in tab.texts(role(:tooltip)) {
-    expect said == "The Novaks, 2 people for markets, in Earthworm, settles the tie"
-  }
+  earlier = "The Novaks, 2 people for markets, in Earthworm, settles the tie"
+  expect label_of(tab, 42) == earlier and tab.texts(role(:tooltip)).all(said => said == earlier)
 
   today = "The Novaks, 2 people for markets, in Adder"
   wait(1.9s)
   expect tab.is_visible("Today: move 6 of 6")
-  for said in tab.texts(role(:tooltip)) { expect said == today }
+  expect tab.texts(role(:tooltip)).all(said => said == today)
   wait(2s)
   expect tab.texts(role(:tooltip)) == [today]
+}
+
+test "a tooltip doesn't lag behind its label for even a frame" {
+  tab = town_with(1, [55, 45, 36, 82, 56, 47])
+  tab.click("Watch")
+  tab.hover(css("#plot-42"))
+  always(() => tab.texts(role(:tooltip)).all(said => said == label_of(tab, 42)), () => wait(5s))
+
+  expect tab.count(role(:tooltip)) == 1
+}
+
+test "a house has its tooltip even if reaching it ends a preview that had changed its label" {
+  tab = town_with(1, [55, 45, 36, 82, 56])
+  tab.hover(css("#plot-40"))
+  previewed = label_of(tab, 42)
+  tab.hover(css("#plot-42"))
+  wait(2s)
+  expect tab.texts(role(:tooltip)) == [label_of(tab, 42)] and label_of(tab, 42) != previewed
 }

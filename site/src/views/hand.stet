@@ -72,9 +72,9 @@ view Queue() {
       for at, tile in @tiles key at {
         // The buildings come first, and the first order is the one in hand.
         <TileInLine
+          at={at}
           tile={tile}
           ward={session.current.orders.get(at + 1)?.ward}
-          id="in-line-{at}"
           tabindex={if at == min(@tab_stop, @last) { 0 } else { -1 }}
           on.focus={@tab_stop = at}
           on.keydown.left={Window.focus("in-line-{max(at - 1, 0)}")}
@@ -85,10 +85,10 @@ view Queue() {
   </div>
 }
 
-view TileInLine(tile: Tile, ward: Ward?, ...li) {
-  live tip = changing_tip(describe(tile, ward))
+view TileInLine(at: Int, tile: Tile, ward: Ward?, ...li) {
+  live tip = changing_tip("in-line-{at}", describe(tile, ward))
 
-  <li class.order={ward is not none} data-tip={@tip.text} ...>
+  <li id="in-line-{at}" class.order={ward is not none} data-tip={@tip.text} ...>
     <TileIcon tile={tile}/><span class="sr-only">{describe(tile, ward)}</span>
     if ward is some(site) {
       <span class="site ward-{site.name}" aria-hidden="true">{site.title}</span>
