@@ -128,3 +128,23 @@ test "through a whole game, each paper agrees with the houses on the map" {
     }
   }
 }
+
+// In town 1, these moves leave parks and markets with 26 votes each at the second election.
+const tied_town: List<Int> = [
+  39, 26, 79, 36, 68, 71, 23, 74, 69, 63, 24, 48, 88, 62, 53,
+  52, 75, 11, 43, 60, 56, 28, 57, 61, 70,
+]
+
+test "the paper underlines nothing for the whole town when that's tied" {
+  tab = open_saved_game(tied_town, edition: "hall_ties")
+  tab.click("Results of election 1")
+  expect tab.texts(css("dialog td"))[25..29] == ["Whole town", "15", "12", "8"]
+  expect tab.texts(css("dialog tbody tr:last-child .won")) == ["15"]
+  expect tab.texts(css("dialog tbody tr:nth-child(2) .won")) == ["4"]
+  expect tab.count(css("dialog tbody tr:nth-child(2) .won.wish-fountain")) == 1
+  expect read_the_news(tab).contains("Bootlace was tied")
+
+  tab.click("Results of election 2")
+  expect tab.texts(css("dialog td"))[25..29] == ["Whole town", "26", "26", "14"]
+  expect tab.texts(css("dialog .won")) == ["9", "8", "9", "14", "12"]
+}
