@@ -44,7 +44,7 @@ pub view Gazette(index: Int, on.close) {
 
 view Returns(count: Election) {
   live rows = Ward.all.map(ward => row(ward.title, count.tally(ward), count.winner(ward)))
-    + [row("Whole town", count.votes(), count.votes().winner())]
+    + [whole_town(count.votes())]
   live returns = data_table.table(@rows, line => line.ward, columns())
 
   <data_table.Table table={@returns} label="Votes by ward" cards={false}>
@@ -54,6 +54,16 @@ view Returns(count: Election) {
       </span>
     }
   </data_table.Table>
+}
+
+fn whole_town(votes: Tally) -> Return {
+  // A wish is underlined just when it has more votes than each of the others.
+  claim every wish: Wish {
+    (result.winner == wish)
+      == every other: Wish { other == wish or votes.get(other) < votes.get(wish) }
+  }
+
+  row("Whole town", votes, votes.winner())
 }
 
 fn row(ward: Str, tally: Tally, winner: Wish) -> Return {
