@@ -42,6 +42,7 @@ These must always hold:
 
 - Only households count as turns. The five buildings go up between turns, and the clerk looks at the map after each.
 - In a game that was begun before ties were settled at the hall, a tie goes to parks and then to markets, to the end of the game. So it does in that game's links and copies. No house has a star there, and the poll's note and "How to play" say which rule applies.
+- The newspaper underlines each ward's winner. For the whole town, it underlines nothing if two or three wishes share the most votes, in older games too.
 - A ward that has no vacant plot may have its building anywhere.
 - "The town they wanted" shares out as many buildings as have been won, in proportion to today's residents.
 - A house's label gives the town as it stands. If a preview would build the starred house or move it to another ward, the label goes on to say so, and still ends with "settles the tie". A tooltip whose text changes closes, and opens again with the new text.
@@ -69,6 +70,7 @@ These are proved, unless the code panics, which means that it stops with an erro
 | Votes add up to the number of residents. | A ward's votes for a wish are the people who live in it and have that wish. So they add up in each ward and in the whole town, wherever the boundaries run (election.stet). |
 | Every ten turns, the wards choose the next buildings. | There's one election for each ten turns, on the map that the clerk has just drawn. No wish has more votes than a ward's winner, and the five winners are the next five tiles (election.stet, game.stet). |
 | A tie is settled at the hall. | Of the ward's households that want a tied building, the one nearest the hall gets its wish. Among equally near ones, it's the one on the lowest-numbered plot. No household chooses unless there's a tie, and in an older game parks win it, and then markets (election.stet). Measuring the distance is only tested. |
+| A tied town has no winner. | The newspaper's row for the whole town names a winner just when that wish has more votes than each of the others (gazette.stet, in site/src/views). Underlining it is only tested. |
 | A preview calls the election. | If a tenth household is built on the plot that was previewed, the election has the preview's votes and winners, and those are the next buildings (aim.stet, in site/src). That the page builds on no other plot is only tested, with random mixes of mouse, keys and finger. |
 | A move places one tile. | The tile in hand can go on any vacant plot, except that a building must go in its own ward unless that's full. A move fills that plot alone, and uses up that tile alone. A refused move changes nothing (game.stet). |
 | A game can always be finished. | There's always somewhere to put the tile in hand. It ends only after forty turns, with as many of each building standing as were won (game.stet). |

@@ -11,7 +11,7 @@ import ../session
 import ../timeline
 import ./sprites { TileIcon }
 
-pub data Return { ward: Text, parks: Int, markets: Int, fountains: Int, total: Int, winner: Wish }
+pub data Return { ward: Text, parks: Int, markets: Int, fountains: Int, total: Int, winner: Wish? }
 pub Return is fields.Fields
 
 pub view Gazette(index: Int, on.close) {
@@ -49,9 +49,11 @@ view Returns(count: Election) {
 
   <data_table.Table table={@returns} label="Votes by ward" cards={false}>
     view cell(line, field) {
-      <span class.won={field == line.winner.plural} class="wish-{line.winner.name}">
-        {@returns.cell_text(line, field)}
-      </span>
+      if line.winner is some(winner) and field == winner.plural {
+        <span class="won wish-{winner.name}">{@returns.cell_text(line, field)}</span>
+      } else {
+        <span>{@returns.cell_text(line, field)}</span>
+      }
     }
   </data_table.Table>
 }
@@ -63,10 +65,10 @@ fn whole_town(votes: Tally) -> Return {
       == every other: Wish { other == wish or votes.get(other) < votes.get(wish) }
   }
 
-  row("Whole town", votes, votes.winner())
+  row("Whole town", votes, Wish.all.first_where(wish => votes.lead(wish) > 0))
 }
 
-fn row(ward: Str, tally: Tally, winner: Wish) -> Return {
+fn row(ward: Str, tally: Tally, winner: Wish?) -> Return {
   Tally { parks, markets, fountains } = tally
   Return { ward, parks, markets, fountains, total: tally.total(), winner }
 }

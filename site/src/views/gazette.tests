@@ -148,3 +148,16 @@ test "the paper underlines nothing for the whole town when that's tied" {
   expect tab.texts(css("dialog td"))[25..29] == ["Whole town", "26", "26", "14"]
   expect tab.texts(css("dialog .won")) == ["9", "8", "9", "14", "12"]
 }
+
+test "nor does it in a game from before ties were settled at the hall" {
+  // Bootlace's building is a park here, so it's put where it brings no more lodgers.
+  tab = open_saved_game(tied_town[..11] + [49] + tied_town[12..])
+  tab.click("Results of election 2")
+  expect tab.texts(css("dialog td"))[25..29] == ["Whole town", "26", "26", "14"]
+  expect tab.count(css("dialog tbody tr:last-child .won")) == 0
+    and tab.count(css("dialog .won")) == 5
+}
+
+expect whole_town(Tally { parks: 5, markets: 5, fountains: 5 }).winner is none
+expect whole_town(Tally { parks: 4, markets: 5, fountains: 5 }).winner is none
+expect whole_town(Tally { parks: 4, markets: 4, fountains: 5 }).winner == :fountain
