@@ -91,6 +91,9 @@ These are only tested:
 - Who arrives, the line of tiles to come, and the goals.
 - Reading and writing the browser's storage, noticing another tab's changes, and the order and rosettes in My towns. A browser has no lock, so two tabs that change one game within a few milliseconds could lose a move.
 - That the page shows and copies the chosen move, and builds in, undoes or deletes the right game. That building and Undo are off at an earlier move and in a shared town, and that a link that's cut short is refused.
+- That a tab stays in its game, or says that it was deleted, as three tabs act at random and two of them sleep.
+- That the page fits 1280 by 650, at the wordiest moves of 300 packed games, and that long minutes can be scrolled to their end. The scroll bar and the arrow were only looked at.
+- That an open tooltip agrees with its house or tile, through Watch, previews and another tab's moves.
 - That each commission's three rosettes can be won in one game. The tests show it for town 1 alone. Under the old rule for ties, a trial search won all three in 84 of 90 commissions, in 30 towns, and two in the rest.
 - Everything that the page shows. Page tests read back the poll, the flags, the stars and their labels, the newspaper, the two towns and the final report, count the houses on the map at each election of a whole game, and compare each of its moves, looked back at, with what it showed when it was played. What's shown if the browser won't copy a link was only tried by hand.
 
@@ -123,4 +126,4 @@ A game is saved as its list of moves, which is replayed. So a change to the arri
 
 Each game has a key of its own in the browser. A new player's first town is under "game", as is the one from before the archive. "game.removed" says whether each of the last 100 games to go was left or deleted. Where there's no such note, because of a very long sleep, a full browser or an earlier page, a tab takes a town that it knew as empty to have been left, and any other to have been deleted. A finished game's rosettes are saved with it, under a checksum, so that My towns needn't replay anything. A change to the goals would have to change that checksum too (entry.stet). In Chromium, with 200 finished games, loading took about 290 ms and a late move 40 ms, against 230 and 30 before the archive. The list opened in 160 ms, and in 180 with 5,000 games.
 
-The page uses Stet's look, icons, dialogs, toasts, tooltips and shortcuts, and extra/data_table for the election returns and My towns. It leaves out extra/undo, since dropping the last saved move is enough, and still works after a reload. The poll is a bar chart, so it doesn't use extra/data_table. The timeline is the browser's own slider, since it has one thumb. The archive doesn't use `storage.records`, which can't check a record's newest version as it saves.
+The page uses Stet's look, icons, dialogs, toasts, tooltips and shortcuts, and extra/data_table for the election returns and My towns. Stet's tooltips don't follow a text that changes, so such a text goes through views/tips.stet. It leaves out extra/undo, since dropping the last saved move is enough, and still works after a reload. The poll is a bar chart, so it doesn't use extra/data_table. The timeline is the browser's own slider, since it has one thumb. The archive doesn't use `storage.records`, which can't check a record's newest version as it saves.

@@ -160,6 +160,8 @@ pub fn Archive.take_in_removal(edit self, key: Str, why: Removal?, spare: Str) {
     @games.get(spare) == (old @games).get(key) and @unsaved.has(spare)
   }
 
+  claim every other in old @unsaved { other == key or @unsaved.has(other) }
+
   // Only the deletion of this tab's own game takes away its town.
   claim if old @ledger_of(@bookmark) is some(before) {
     (@ledger_of(@bookmark) is some(after) and is_same_town(before, after))
