@@ -1,9 +1,9 @@
 import codec
 import test_tabs { BrowserTab, css, in_row, open_blank_tab, open_tab, wait }
 import ./helpers {
-  everything_saved, first_term, fountain_town, label_of, look_at, my_towns, old_clerks_town,
-  open_saved_game, play, saved_game, saved_moves, start_town, third_town, town_shown, ward_sizes,
-  tied_term,
+  everything_saved, first_term, fountain_town, leaders, look_at, my_towns, old_clerks_town,
+  open_saved_game, play, read_the_news, saved_game, saved_moves, start_town, third_town, tied_term,
+  town_shown, ward_sizes,
 }
 
 with test_tabs
@@ -125,4 +125,31 @@ test "a link holds its game's rule for ties" {
   mine.click("Copy link")
   tab = open_tab(copied_link(mine), browser: "friend")
   expect tab.is_visible(in_hand) and town_shown(tab) == town_shown(mine)
+}
+
+test "a link is written just as it always has been" {
+  mine = open_tab("/")
+  play(mine, tied_term)
+  read_the_news(mine)
+  mine.click("Copy link")
+  expect mine.is_visible("Link copied. It holds the whole game.")
+  expect copied_link(mine)
+    == "/#eyJudW1iZXIiOjEsImNvbW1pc3Npb24iOiJmb3VudGFpbnMiLCJtb3ZlcyI6WzU0LDg5LDg2LDE5LDksNTAsNzAs"
+      + "NTUsNTYsNDFdLCJwb3dlcnMiOiJoYWxsX3RpZXMifQ"
+
+  tab = open_tab(copied_link(mine), browser: "friend")
+  expect tab.is_visible("A shared town") and ward_sizes(tab) == "6 7 7 8 7"
+  expect leaders(tab) == "fountains parks parks markets parks"
+}
+
+test "playing a shared town again leaves it for a new game of my own" {
+  game = saved_game(fountain_town, commission: "markets", edition: "hall_ties")
+  tab = open_tab("/#{codec.base64_url(game)}")
+  expect tab.is_visible("A shared town")
+  tab.click("Read the final report")
+  tab.click("Play it again")
+  expect not tab.is_visible("A shared town") and tab.address() == "/"
+  expect tab.is_visible("Much Wriggling") and tab.is_visible("Market Forces")
+  expect tab.texts(css(".held h2")) == ["The Fairweathers"]
+  expect my_towns(tab) == ["Much Wriggling, town 1 / Market Forces / 0 moves"]
 }

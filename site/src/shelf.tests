@@ -1,7 +1,8 @@
 import random
 import test_tabs { BrowserTab, css, open_blank_tab, open_tab }
 import ./helpers {
-  carry_over, everything_saved, fountain_town, look_at, play, saved_game, start_town,
+  carry_over, everything_saved, fountain_town, leaders, look_at, my_towns, play, saved_game,
+  start_town,
 }
 import ./rules/entry { Entry }
 import ./rules/ledger
@@ -85,4 +86,19 @@ test "a game that was taken on trust is reported if it turns out to break the ru
   expect tab.is_visible("Your saved game couldn’t be read, so this is a new one.")
   play(tab, [44])
   expect tab.is_visible("Today: move 1 of 1") and tab.stored(:local, "game/broken") == broken
+}
+
+test "of two games that earlier pages saved, the later one shows, and each keeps its rule for ties" {
+  game = `{"number":1,"commission":"fountains","moves":[54,89,86,19,9,50,70,55,56,41],`
+  (earlier_key, later_key) = each(("game/a", "game/b"), ("game/b", "game/a"))
+  tab = open_blank_tab()
+  tab.store(:local, earlier_key, game + `"powers":"full","changed":7,"seal":3201000152}`)
+  tab.store(:local, later_key, game + `"powers":"hall_ties","changed":11,"seal":2927492313}`)
+  tab.visit("/")
+  expect leaders(tab) == "fountains parks parks markets parks"
+  row = "Much Wriggling, town 1 / The Fountain Plot / 10 moves"
+  expect my_towns(tab) == [row, row]
+  tab.click("My towns")
+  tab.click(css(".my-towns tbody tr:nth-child(2) button", text: "Open"))
+  expect leaders(tab) == "markets parks parks parks parks"
 }

@@ -1,5 +1,7 @@
 import test_tabs { css, open_tab }
-import ../helpers { first_term, label_of, open_saved_game, play }
+import ../helpers {
+  first_term, label_of, open_saved_game, play, read_the_news, start_town, ward_sizes,
+}
 
 test "the clerk's minutes say what he did to the map" with test_tabs {
   tab = open_tab("/")
@@ -37,4 +39,25 @@ test "the clerk doesn't call the wards equal when they aren't" with test_tabs {
   tab = open_saved_game(first_term + [32, 49, 88, 78])
   expect tab.texts(css(".poll .name b")) == ["6", "8", "8", "10", "9"]
   expect tab.texts(css(".desk q")) == ["No amendments. I checked twice."]
+}
+
+test "the clerk introduces himself, and is delighted when the wards come out equal" with test_tabs {
+  tab = open_tab("/")
+  expect label_of(tab, 2) == "The polling hall, in Adder"
+  expect tab.texts(css(".desk q"))
+    == ["I count heads and keep the wards equal. What the heads want is no business of mine."]
+  play(tab, [61, 56, 75, 53, 81, 65, 77, 38, 5, 4])
+  read_the_news(tab)
+  expect ward_sizes(tab) == "7 7 7 7 7" and tab.count(css(".desk li")) == 0
+  expect tab.texts(css(".desk q")) == ["All five exactly equal. I may have it framed."]
+}
+
+test "the clerk defends a handover that takes a lot of land" with test_tabs {
+  tab = open_tab("/")
+  start_town(tab, 6)
+  play(tab, [0, 3, 1, 4, 7, 6, 8, 9, 5, 12])
+  read_the_news(tab)
+  expect ward_sizes(tab) == "7 7 7 6 8"
+  expect tab.texts(css(".desk q")) == ["The shape is irrelevant. The sums are lovely."]
+  expect tab.texts(css(".goals .note")) == ["1 behind", "1 of 11", "0 of 28"]
 }

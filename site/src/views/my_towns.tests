@@ -45,6 +45,16 @@ test "games are listed by their latest change, and can be opened and deleted" {
   expect my_towns(tab) == [finished_town]
 }
 
+test "Delete names the game that it asks about" {
+  tab = open_tab("/")
+  start_town(tab, 3)
+  play(tab, [45])
+  start_town(tab, 7)
+  choose(tab, "Upper Fidget, town 3", "Delete")
+  expect tab.is_visible("Delete Upper Fidget, town 3?")
+  expect tab.is_visible("The Fountain Plot, 1 move. It can’t be brought back.")
+}
+
 test "a game that's opened can be continued, and the empty one that's left goes" {
   tab = open_saved_game([45])
   start_town(tab, 3)

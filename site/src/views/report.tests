@@ -1,5 +1,7 @@
 import test_tabs { BrowserTab, css, open_tab, wait }
-import ../helpers { fountain_town, open_saved_game, play, read_the_news, saved_game, saved_moves }
+import ../helpers {
+  fountain_town, my_towns, open_saved_game, play, read_the_news, saved_game, saved_moves,
+}
 import ../rules/ledger { Ledger }
 import ../rules/wishes { Wish }
 
@@ -97,6 +99,23 @@ test "all three rosettes of An Honest Town can be won" {
   for place in [".lots", "dialog .got", "dialog .wanted"] {
     expect buildings_in(tab, place) == [8, 7, 5]
   }
+}
+
+test "a town that's one household short has two rosettes, in its report and in My towns" {
+  moves = fountain_town[..52] + [66, 26, 3, 0, 12, 60, 87, 21]
+  tab = finish_game(moves, "fountains", edition: "hall_ties")
+  expect tab.is_visible("Two rosettes. There’s talk of a plaque.")
+  expect tab.texts(css("dialog .goals .note")) == ["4 ahead", "12 of 11", "27 of 28"]
+  tab.click("Back to town")
+  expect my_towns(tab) == ["Much Wriggling, town 1 / The Fountain Plot / 2 rosettes"]
+}
+
+test "the town of fountains pleases just enough households for one rosette of Market Forces" {
+  tab = finish_game(fountain_town, "markets", edition: "hall_ties")
+  expect tab.is_visible("One rosette, and a polite letter.")
+  expect tab.texts(css("dialog .goals .note")) == ["12 behind", "0 of 13", "30 of 30"]
+  tab.click("Back to town")
+  expect my_towns(tab) == ["Much Wriggling, town 1 / Market Forces / 1 rosette"]
 }
 
 test "the town of fountains earns an honest mayor nothing" {
