@@ -7,7 +7,7 @@ import ./survey
 import ./wards { Owners, Ward, WardMap }
 
 // Whether he may redraw several wards at once.
-pub type Powers = handovers_only | full
+pub type Powers = handovers_only | may_redraw
 
 // He doesn't redraw wards that are within one full house of each other.
 const tolerated_gap = 5
@@ -81,7 +81,7 @@ pub spec fn are_true_minutes(
 }
 
 // Amends the map until the clerk can find nothing to improve.
-pub fn tidy(before: WardMap, census: Census, powers: Powers = :full) -> Ruling {
+pub fn tidy(before: WardMap, census: Census, powers: Powers = :may_redraw) -> Ruling {
   claim terminates
   claim if result.amendments.is_empty() {
     result.map == before

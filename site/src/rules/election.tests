@@ -75,7 +75,7 @@ test "after every move, a tie goes to the household that a walk from the hall fi
 }
 
 test "in the earlier editions, the cheaper building wins a tie and no household chooses" {
-  edition = each(Edition.handovers_only, Edition.full)
+  edition = each(Edition.handovers_only, Edition.cheapest_ties)
   var played = Game(5, edition: edition)
   played.play(32)
   count = hold(played.town)

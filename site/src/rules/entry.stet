@@ -60,6 +60,6 @@ pub fn parse(text: Str) -> Entry? {
 
 fn Entry.seal(self) -> u32 {
   Ledger { number, commission, moves, edition } = @ledger
-  heading = "{number} {commission.name} {edition.name} {@changed} {@rosettes else -1}"
+  heading = "{number} {commission.name} {edition.saved_name} {@changed} {@rosettes else -1}"
   crc.crc32(crc.crc32(0, heading), moves.map(plot => u8(plot)))
 }

@@ -18,7 +18,7 @@ test "a link gives its game back, and gives none if it's cut short anywhere" {
 // Links that people have been sent have to go on working.
 expect read(
   "eyJudW1iZXIiOjMsImNvbW1pc3Npb24iOiJtYXJrZXRzIiwibW92ZXMiOls0NV0sInBvd2VycyI6ImZ1bGwifQ"
-) == Ledger { number: 3, commission: :markets, moves: [45], edition: :full }
+) == Ledger { number: 3, commission: :markets, moves: [45], edition: :cheapest_ties }
 
 expect read(write(Ledger { ..Ledger(1, :fountains), moves: [54, 54] })) is none
 expect read(codec.base64_url(saved_game(fountain_town + [45]))) is none
