@@ -7,8 +7,7 @@ import ./words
 
 pub fn headline(count: Election) -> Text {
   (votes, won) = (count.votes(), count.wards_won())
-  leader = won.winner()
-  if won.lead(leader) > 0 and votes.lead(leader) < 0 {
+  if won.outright_leader() is some(leader) and votes.lead(leader) < 0 {
     return "Shock win for {leader.plural} on {share_out(100, votes).get(leader)}% of the vote"
   }
 
@@ -16,7 +15,10 @@ pub fn headline(count: Election) -> Text {
     return "Town gets what it voted for, to general surprise"
   }
 
-  if won.get(leader) >= 4 { return "Landslide for {leader.plural}" }
+  if Wish.all.first_where(wish => won.get(wish) >= 4) is some(leader) {
+    return "Landslide for {leader.plural}"
+  }
+
   if Wish.all.first_where(wish => won.get(wish) == 0) is some(loser) {
     return "{votes.get(loser)} votes for {loser.plural}, and not one {loser.name}"
   }

@@ -21,3 +21,7 @@ expect headline_for([(3, 0, 2), (3, 0, 2), (3, 0, 2), (1, 4, 0), (1, 4, 0)])
 
 expect headline_for([(5, 0, 0), (5, 0, 0), (2, 3, 0), (2, 3, 0), (2, 0, 3)])
   == "Something for everyone, and grumbling all round"
+
+// Parks trail in votes, but share the most wards with markets, so they haven't won.
+expect headline_for([(3, 2, 0), (3, 2, 0), (0, 5, 0), (0, 5, 0), (0, 0, 5)])
+  == "Something for everyone, and grumbling all round"

@@ -209,7 +209,19 @@ pub fn Election.winner(self, ward: Ward) -> Wish {
     }
   }
 
-  @chooser(ward)?.household.wish else @tally(ward).winner()
+  @chooser(ward)?.household.wish else cheapest_leader(@tally(ward))
+}
+
+// The wish that has the most votes. Of several that have as many, it's the cheapest, which is how
+// the older editions settle a tie.
+fn cheapest_leader(tally: Tally) -> Wish {
+  claim every wish: Wish { tally.get(wish) <= tally.get(result) }
+  claim every wish: Wish {
+    if tally.get(wish) == tally.get(result) { Int(result) <= Int(wish) }
+  }
+
+  if tally.parks >= tally.markets and tally.parks >= tally.fountains { return :park }
+  if tally.markets >= tally.fountains { :market } else { :fountain }
 }
 
 pub fn Election.votes(self) -> Tally {

@@ -82,3 +82,7 @@ test "in the earlier editions, the cheaper building wins a tie and no household 
   expect count.tally(:earthworm) == Tally { parks: 2, fountains: 2 }
   expect count.winner(:earthworm) == :park and count.chooser(:earthworm) is none
 }
+
+expect cheapest_leader(Tally { parks: 2, markets: 3, fountains: 4 }) == :fountain
+expect cheapest_leader(Tally { parks: 2, markets: 4, fountains: 4 }) == :market
+expect cheapest_leader(Tally { parks: 4, markets: 4, fountains: 4 }) == :park

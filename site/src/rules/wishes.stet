@@ -24,17 +24,6 @@ pub fn Tally.get(self, wish: Wish) -> Int {
 
 pub fn Tally.total(self) -> Int { @parks + @markets + @fountains }
 
-// The wish that has the most. Of several that have as many, it's the cheapest.
-pub fn Tally.winner(self) -> Wish {
-  claim every wish: Wish { @get(wish) <= @get(result) }
-  claim every wish: Wish {
-    if @get(wish) == @get(result) { Int(result) <= Int(wish) }
-  }
-
-  if @parks >= @markets and @parks >= @fountains { return :park }
-  if @markets >= @fountains { :market } else { :fountain }
-}
-
 // How far a wish is ahead of its strongest rival. It's negative if the wish is behind.
 pub fn Tally.lead(self, wish: Wish) -> Int {
   match wish {
@@ -44,7 +33,7 @@ pub fn Tally.lead(self, wish: Wish) -> Int {
   }
 }
 
-expect Tally { parks: 2, markets: 3, fountains: 4 }.winner() == :fountain
-expect Tally { parks: 2, markets: 4, fountains: 4 }.winner() == :market
-expect Tally { parks: 4, markets: 4, fountains: 4 }.winner() == :park
+// The wish that has more than each of the others, if one has.
+pub fn Tally.outright_leader(self) -> Wish? { Wish.all.first_where(wish => @lead(wish) > 0) }
+
 expect Wish.all.map(wish => Tally { parks: 2, markets: 7, fountains: 4 }.lead(wish)) == [-5, 3, -3]

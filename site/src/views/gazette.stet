@@ -65,7 +65,7 @@ fn whole_town(votes: Tally) -> Return {
       == every other: Wish { other == wish or votes.get(other) < votes.get(wish) }
   }
 
-  row("Whole town", votes, Wish.all.first_where(wish => votes.lead(wish) > 0))
+  row("Whole town", votes, votes.outright_leader())
 }
 
 fn row(ward: Str, tally: Tally, winner: Wish?) -> Return {
