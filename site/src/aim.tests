@@ -49,8 +49,8 @@ fn before_the_election() -> BrowserTab {
   tab
 }
 
-// Goes from plot 57 to plot 45, as the labels count them.
-fn arrow_to_45(tab: BrowserTab) {
+// Goes there from plot 56.
+fn arrow_to_44(tab: BrowserTab) {
   for key in ["up", "left"] { tab.press(key) }
   expect tab.is_focused(css("#plot-44"))
 }
@@ -63,7 +63,7 @@ fn click_where_the_mouse_is(tab: BrowserTab) {
 test "a click shows its own plot's preview first, if the keys have gone to another" {
   tab = before_the_election()
   tab.hover(css("#plot-41"))
-  arrow_to_45(tab)
+  arrow_to_44(tab)
   expect leaders(tab) == "fountains parks parks markets fountains"
   click_where_the_mouse_is(tab)
   expect tab.is_visible("Today: move 9 of 9") and tab.count(css("#lot-41 .planned")) == 1
@@ -77,7 +77,7 @@ test "a click shows its own plot's preview first, if the keys have gone to anoth
 test "Enter or Space shows its own plot's preview first, if the mouse has gone to another" {
   key = each("enter", "space")
   tab = before_the_election()
-  arrow_to_45(tab)
+  arrow_to_44(tab)
   tab.hover(css("#plot-41"))
   tab.press(key)
   expect tab.is_visible("Today: move 9 of 9") and tab.count(css("#lot-44 .planned")) == 1

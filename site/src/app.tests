@@ -1,6 +1,6 @@
 import random
-import test_tabs { css, role, wait }
-import ./helpers { first_term, fountain_town, look_at, open_saved_game, play }
+import test_tabs { BrowserTab, css, open_blank_tab, role, wait }
+import ./helpers { first_term, fountain_town, look_at, open_saved_game, play, saved_game }
 import ./remarks
 import ./rules/commissions { Commission }
 import ./rules/comparison
@@ -37,24 +37,27 @@ test "random clicks and keys don't break the page, on either side of an election
   tab.run_random_steps(80)
 }
 
-test "at 1280 by 650, the verdict, the minutes and the timeline all fit" {
-  set_time_limit(120s)
-  tab = test_tabs.open_blank_tab()
-  tab.store(
-    :local,
-    "game",
-    helpers.saved_game(
-      fountain_town,
-      commission: each("fountains", "fairness"),
-      edition: each("full", "hall_ties"),
-    ),
-  )
+// A tab of 1280 by 650 that has this game saved.
+fn small_window(game: Str) -> BrowserTab {
+  tab = open_blank_tab()
+  tab.store(:local, "game", game)
   tab.resize(1280, 650)
   tab.visit("/")
+  tab
+}
+
+fn bottom(tab: BrowserTab, selector: Str) -> F64 {
+  tab.bounding_boxes(css(selector)).map(box => box.y + box.height).max()
+    else panic("nothing matches")
+}
+
+test "at 1280 by 650, the verdict, the minutes and the timeline all fit" {
+  set_time_limit(120s)
+  (commission, edition) = (each("fountains", "fairness"), each("full", "hall_ties"))
+  tab = small_window(saved_game(fountain_town, commission: commission, edition: edition))
   for move in [0, 7, 10, 25, 40, 60] {
     look_at(tab, move)
-    for box in tab.bounding_boxes(css(".panel, .board")) { expect box.y + box.height <= 650.0 }
-    expect not tab.overflows_horizontally(css("html"))
+    expect bottom(tab, ".panel, .board") <= 650.0 and not tab.overflows_horizontally(css("html"))
   }
 }
 
@@ -73,41 +76,17 @@ test "the timeline's slider stays where it is while it's moved" {
 }
 
 test "at 1280 by 650, there's room for five minutes under a full line of tiles" {
-  tab = test_tabs.open_blank_tab()
-  tab.store(
-    :local,
-    "game",
-    helpers.saved_game([19, 11, 12, 18, 20, 27, 28, 5, 10, 17], edition: each("full", "hall_ties"))
-      .replace(":1,", ":19,"),
-  )
-  tab.resize(1280, 650)
-  tab.visit("/")
-  desk = tab.bounding_box(css(".desk"))
-  expect tab.count(css(".desk li")) == 5 and desk.y + desk.height <= 650.0
-}
-
-// A tab of 1280 by 650 in this town, after these moves. They count from 1, as the labels do.
-fn small_window(number: Int, moves: [Int], commission: Str = "fountains") -> test_tabs.BrowserTab {
-  game =
-    helpers.saved_game(moves.map(plot => plot - 1), commission: commission, edition: "hall_ties")
-  tab = test_tabs.open_blank_tab()
-  tab.store(:local, "game", game.replace(":1,", ":{number},"))
-  tab.resize(1280, 650)
-  tab.visit("/")
-  tab
-}
-
-fn bottom(tab: test_tabs.BrowserTab, selector: Str) -> F64 {
-  tab.bounding_boxes(css(selector)).map(box => box.y + box.height).max()
-    else panic("nothing matches")
+  moves = [19, 11, 12, 18, 20, 27, 28, 5, 10, 17]
+  tab = small_window(saved_game(moves, town: 19, edition: each("full", "hall_ties")))
+  expect tab.count(css(".desk li")) == 5 and bottom(tab, ".desk") <= 650.0
 }
 
 const two_redrawings: List<Int> = [
-  68, 67, 66, 57, 58, 75, 74, 77, 76, 59, 18, 48, 84, 82, 45, 56, 83,
+  67, 66, 65, 56, 57, 74, 73, 76, 75, 58, 17, 47, 83, 81, 44, 55, 82,
 ]
 
-const six_changes: List<Int> = [1, 2, 8, 7, 14, 15, 16, 22, 24, 25, 10, 17, 35, 56, 23, 4]
-const full_ward: List<Int> = [1, 4, 2, 5, 8, 7, 9, 10, 6, 13]
+const six_changes: List<Int> = [0, 1, 7, 6, 13, 14, 15, 21, 23, 24, 9, 16, 34, 55, 22, 3]
+const full_ward: List<Int> = [0, 3, 1, 4, 7, 6, 8, 9, 5, 12]
 
 test "at 1280 by 650, the page fits with long minutes, or with a full ward's building in hand" {
   set_time_limit(120s)
@@ -116,7 +95,7 @@ test "at 1280 by 650, the page fits with long minutes, or with a full ward's bui
     (900, six_changes, 6, ".desk li:last-child", "Adder (12) gives 3 people to Conger (6)."),
     (6, full_ward, 4, ".held p:not(.note)", "The ward is full, so build it anywhere"),
   )
-  tab = small_window(number, moves)
+  tab = small_window(saved_game(moves, town: number, edition: "hall_ties"))
   expect tab.count(css(".desk li")) == changes and tab.texts(css(part))[0].ends_with(ending)
   expect bottom(tab, ".page, .desk") <= 650.0
 }
@@ -126,7 +105,7 @@ type Means = wheel | keys | finger
 test "minutes that don't fit can be read to their end, and the next begin at their top" {
   set_time_limit(120s)
   (number, moves) = each((6041, two_redrawings), (900, six_changes))
-  tab = small_window(number, moves)
+  tab = small_window(saved_game(moves, town: number, edition: "hall_ties"))
   (minutes, top) = (css("#minutes"), tab.bounding_boxes(css(".desk li"))[0].y)
   expect bottom(tab, ".desk li") > bottom(tab, "#minutes") + 1.0
   match Means.all[each(0..Means.all.size)] {
@@ -162,7 +141,7 @@ fn packed_game(number: Int) -> List<Position> {
     open = nearest_first.filter(plot => played.objection_to(plot) is none)
     plot = open[rng.below(min(open.size, 4))]
     played.play(plot)
-    moves.push(plot + 1)
+    moves.push(plot)
     found.push(Position {
       number,
       moves,
@@ -183,7 +162,15 @@ test "at 1280 by 650, the page fits at the wordiest moves of 300 packed games" {
     + by_minutes.filter(position => position.is_ward_full)[..3]
     + positions.sorted_by(position => -position.verdict)[..3]
   for at, position in wordiest {
-    tab = small_window(position.number, position.moves, commission: Commission.all[at % 3].name)
+    commission = Commission.all[at % 3].name
+    tab = small_window(
+      saved_game(
+        position.moves,
+        town: position.number,
+        commission: commission,
+        edition: "hall_ties",
+      )
+    )
     expect tab.is_visible("Today: move {position.moves.size} of {position.moves.size}")
     expect bottom(tab, ".page, .panel") <= 650.0 and not tab.overflows_horizontally(css("html"))
     tab.close()

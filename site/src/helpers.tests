@@ -1,5 +1,7 @@
-// Steps and questions that the page's tests share.
-import test_tabs { BrowserTab, css, open_blank_tab, wait }
+// Steps and questions that the page's tests share. Every test counts plots from 0, as saved games
+// and the plots' ids do, so the number in a plot's label is one more.
+import codec
+import test_tabs { BrowserTab, css, in_row, open_blank_tab, wait }
 import ./rules/entry
 
 // The first ten moves of a game in town 1. They leave these households in each ward:
@@ -14,16 +16,13 @@ pub const first_term: List<Int> = [48, 59, 79, 39, 58, 80, 38, 22, 31, 71]
 // Ten moves in town 1 that leave Adder and Dachshund tied. The cheaper building loses both ties.
 pub const tied_term: List<Int> = [54, 89, 86, 19, 9, 50, 70, 55, 56, 41]
 
-// All but the last move of a game in town 1, in which the fountains' minority wins.
-pub const fountain_plot: List<Int> = [
+// A whole game in town 1, a term to a line. It wins all three rosettes of The Fountain Plot.
+pub const fountain_town: List<Int> = [
   54, 44, 35, 81, 55, 46, 37, 57, 48, 45, 27, 38, 89, 64, 43,
   32, 88, 50, 73, 65, 82, 75, 53, 80, 36, 16, 39, 58, 63, 6,
   13, 59, 41, 71, 49, 19, 90, 15, 18, 52, 23, 11, 76, 70, 14,
-  68, 83, 34, 33, 51, 5, 25, 0, 12, 7, 17, 28, 77, 86,
+  68, 83, 34, 33, 51, 5, 25, 0, 12, 7, 17, 28, 77, 86, 40,
 ]
-
-// That game, finished. It wins all three rosettes of The Fountain Plot.
-pub const fountain_town: List<Int> = fountain_plot + [40]
 
 // A game from before the clerk could redraw, which leaves the wards with 2, 9, 7, 9 and 8.
 pub const old_clerks_town =
@@ -31,9 +30,16 @@ pub const old_clerks_town =
 
 // What the page saved for town 1 before it had an archive, once these moves have been made. In that
 // edition, the cheaper building wins a tie.
-pub fn saved_game(moves: [Int], commission: Str = "fountains", edition: Str = "full") -> Text {
+pub fn saved_game(
+  moves: [Int],
+  town: Int = 1,
+  commission: Str = "fountains",
+  edition: Str = "full",
+) -> Text {
   listed = moves.map(plot => "{plot}").join(",")
-  `{"number":1,"commission":"`
+  `{"number":`
+    + "{town}"
+    + `,"commission":"`
     + commission
     + `","moves":[`
     + listed
@@ -44,14 +50,17 @@ pub fn saved_game(moves: [Int], commission: Str = "fountains", edition: Str = "f
 
 pub fn open_saved_game(
   moves: [Int],
+  town: Int = 1,
   commission: Str = "fountains",
   edition: Str = "full",
 ) -> BrowserTab {
   tab = open_blank_tab()
-  tab.store(:local, "game", saved_game(moves, commission: commission, edition: edition))
+  tab.store(:local, "game", saved_game(moves, town: town, commission: commission, edition: edition))
   tab.visit("/")
   tab
 }
+
+pub fn link_to(game: Str) -> Text { "/#{codec.base64_url(game)}" }
 
 pub fn play(tab: BrowserTab, moves: [Int]) {
   for plot in moves { tab.click(css("#plot-{plot}")) }
@@ -129,6 +138,25 @@ pub fn my_towns(tab: BrowserTab) -> List<Text> {
   cells = tab.texts(css(".my-towns td"))
   tab.click("Back to town")
   cells.chunks(4).filter(row => row.size == 4).map(row => row[..3].join(" / "))
+}
+
+pub fn open_town(tab: BrowserTab, town: Str) {
+  tab.click("My towns")
+  tab.click(in_row(town, "Open"))
+}
+
+// Leaves the page waiting for an answer.
+pub fn press_delete(tab: BrowserTab, town: Str) {
+  tab.click("My towns")
+  tab.click(in_row(town, "Delete"))
+}
+
+pub fn answer(tab: BrowserTab, button: Str) { tab.click(css(".confirm button", text: button)) }
+
+pub fn delete_town(tab: BrowserTab, town: Str) {
+  press_delete(tab, town)
+  answer(tab, "Delete")
+  tab.click("Back to town")
 }
 
 pub const finished_town = "Much Wriggling, town 1 / The Fountain Plot / 3 rosettes"

@@ -1,6 +1,6 @@
 import test_tabs { css, open_tab }
 import ./helpers {
-  first_term, fountain_plot, label_of, open_saved_game, play, saved_game, saved_moves, start_town,
+  first_term, fountain_town, label_of, open_saved_game, play, saved_game, saved_moves, start_town,
 }
 import ./keyboard
 
@@ -64,7 +64,7 @@ fn moves_kept(tab: test_tabs.BrowserTab) -> Int? { saved_moves(tab).last()?.size
 test "no button in a dialog loses a move for good" {
   set_time_limit(120s)
   opener = each("New town", "How to play", "Results of election 1", "Read the final report")
-  tab = open_saved_game(fountain_plot + [40])
+  tab = open_saved_game(fountain_town)
   tab.click(opener)
   for label in tab.texts(css("dialog button")).filter(text => not text.is_empty()) {
     tab.store(:local, "game.open", "game")
@@ -100,8 +100,8 @@ test "whatever is saved, the player is either shown that game or told that it's 
   text = each(
     good,
     good.first_bytes(30),
-    good.replace(":1,", ":0,"),
-    good.replace("fountains", "zoos"),
+    saved_game([45], town: 0),
+    saved_game([45], commission: "zoos"),
     saved_game([2]),
   )
   tab = open_tab("/")

@@ -1,16 +1,13 @@
-import codec
-import test_tabs { BrowserTab, css, in_row, open_blank_tab, open_tab, wait }
+import test_tabs { BrowserTab, css, open_blank_tab, open_tab, wait }
 import ./helpers {
-  everything_saved, first_term, fountain_town, leaders, look_at, my_towns, old_clerks_town,
-  open_saved_game, play, read_the_news, saved_game, saved_moves, start_town, third_town, tied_term,
-  town_shown, ward_sizes,
+  everything_saved, first_term, fountain_town, leaders, link_to, look_at, my_towns, old_clerks_town,
+  open_saved_game, open_town, play, read_the_news, saved_game, saved_moves, start_town, third_town,
+  tied_term, town_shown, ward_sizes,
 }
 
 with test_tabs
 
 const refusal = "That link doesn’t hold a game"
-
-fn link_to(moves: [Int]) -> Text { "/#{codec.base64_url(saved_game(moves))}" }
 
 // The address that was copied, without its site.
 fn copied_link(tab: BrowserTab) -> Text {
@@ -57,7 +54,7 @@ test "a link shows a friend the town, which they can leave or copy" {
 test "a shared town can be looked through, but not built on or undone, and nothing is saved" {
   tab = open_saved_game(first_term[..3])
   saved = everything_saved(tab)
-  tab.visit(link_to(first_term[..each(3, 10)]))
+  tab.visit(link_to(saved_game(first_term[..each(3, 10)])))
   town = town_shown(tab)
   tab.hover(css("#plot-32"))
   expect tab.count(css(".planned")) == 0 and tab.is_disabled("Undo")
@@ -72,8 +69,8 @@ test "a shared town can be looked through, but not built on or undone, and nothi
 
 test "a link that's cut short, unreadable or holds a forbidden move leaves me in my own town" {
   set_time_limit(120s)
-  whole = link_to(fountain_town)
-  address = each(whole.first_bytes(whole.size - 1), link_to([54, 54]), "/#e", "/#%E0%")
+  whole = link_to(saved_game(fountain_town))
+  address = each(whole.first_bytes(whole.size - 1), link_to(saved_game([54, 54])), "/#e", "/#%E0%")
   tab = friends_tab()
   saved = everything_saved(tab)
   expect not tab.is_visible(refusal)
@@ -98,7 +95,7 @@ test "a link holds the whole game and its clerk, whichever move is showing" {
 test "a link opens at its latest move, and my other tab's play doesn't disturb it" {
   (tab, other) = (open_saved_game(first_term[..3]), open_tab("/"))
   look_at(tab, 1)
-  tab.visit(link_to(first_term))
+  tab.visit(link_to(saved_game(first_term)))
   expect tab.is_visible("Today: move 10 of 10")
   look_at(tab, 2)
   start_town(other, 3)
@@ -107,13 +104,8 @@ test "a link opens at its latest move, and my other tab's play doesn't disturb i
 
 test "starting a town or opening one of mine leaves a shared town" {
   tab = open_saved_game([45])
-  tab.visit(link_to(first_term))
-  if each(true, false) {
-    start_town(tab, 3)
-  } else {
-    tab.click("My towns")
-    tab.click(in_row("1 move", "Open"))
-  }
+  tab.visit(link_to(saved_game(first_term)))
+  if each(true, false) { start_town(tab, 3) } else { open_town(tab, "1 move") }
 
   expect not tab.is_visible("A shared town") and tab.address() == "/"
   expect saved_moves(tab).last() == [45]
@@ -144,7 +136,7 @@ test "a link is written just as it always has been" {
 
 test "playing a shared town again leaves it for a new game of my own" {
   game = saved_game(fountain_town, commission: "markets", edition: "hall_ties")
-  tab = open_tab("/#{codec.base64_url(game)}")
+  tab = open_tab(link_to(game))
   expect tab.is_visible("A shared town")
   tab.click("Read the final report")
   tab.click("Play it again")

@@ -1,19 +1,15 @@
 // What one tab may do to the game that another is showing.
-import codec
 import random
-import test_tabs { BrowserTab, css, in_row, open_tab, wait }
-import ./helpers { carry_over, label_of, my_towns, play, start_town }
+import test_tabs { BrowserTab, css, open_tab, wait }
+import ./helpers {
+  carry_over, delete_town, label_of, link_to, my_towns, open_town, play, saved_game, start_town,
+}
 
 with test_tabs
 
 const deleted = "The game that this tab was showing was deleted in another tab."
 const town_3 = "Upper Fidget, town 3 / The Fountain Plot / 2 moves"
 const town_7 = "Nether Twitching, town 7 / The Fountain Plot / 1 move"
-
-fn link_to_town_3() -> Text {
-  game = `{"number":3,"commission":"fountains","moves":[45,44],"powers":"hall_ties"}`
-  "/#{codec.base64_url(game)}"
-}
 
 // The town's name and its commission.
 fn heading(tab: BrowserTab) -> Text { tab.texts(css(".calendar .town, .commission h2")).join(", ") }
@@ -23,18 +19,6 @@ fn tab_in_town_3() -> BrowserTab {
   start_town(tab, 3)
   play(tab, [45, 44])
   tab
-}
-
-fn open_town(tab: BrowserTab, town: Str) {
-  tab.click("My towns")
-  tab.click(in_row(town, "Open"))
-}
-
-fn delete_town(tab: BrowserTab, town: Str) {
-  tab.click("My towns")
-  tab.click(in_row(town, "Delete"))
-  tab.click(css(".confirm button", text: "Delete"))
-  tab.click("Back to town")
 }
 
 test "a tab keeps its empty town and commission when another tab leaves that town" {
@@ -53,7 +37,7 @@ test "a tab keeps its empty town and commission when another tab leaves that tow
 test "a tab keeps its empty town while another plays on from a link and starts towns" {
   one = open_tab("/")
   start_town(one, 7)
-  other = open_tab(link_to_town_3())
+  other = open_tab(link_to(saved_game([45, 44], town: 3, edition: "hall_ties")))
   other.click("Play on from here")
   for number in [12, 13] {
     expect one.is_visible("Nether Twitching")
@@ -124,7 +108,7 @@ test "a tab that slept through the deletion says only that, and builds nothing" 
 
 test "in a shared town, the news of a deletion waits for the way back" {
   (one, other) = (tab_in_town_3(), open_tab("/"))
-  one.visit(link_to_town_3())
+  one.visit(link_to(saved_game([45, 44], town: 3, edition: "hall_ties")))
   start_town(other, 7)
   delete_town(other, "Upper Fidget, town 3")
   expect one.is_visible("A shared town") and not one.is_visible(deleted)

@@ -1,8 +1,8 @@
 import test_tabs { css, open_tab, wait }
 import ./helpers {
-  everything_saved, finished_town, my_towns, old_clerks_town, saved_moves, start_town, first_term,
-  fountain_town, label_of, look_at, open_saved_game, play, read_the_news, town_shown, ward_sizes,
-  leaders, tied_term, winners,
+  everything_saved, finished_town, first_term, fountain_town, label_of, leaders, look_at, my_towns,
+  old_clerks_town, open_saved_game, open_town, play, read_the_news, saved_moves, start_town,
+  tied_term, town_shown, ward_sizes, winners,
 }
 
 with test_tabs
@@ -122,8 +122,7 @@ test "playing on from an earlier move can change an election, and the original i
   expect ward_sizes(tab) == "14 13 14 14 15"
   expect my_towns(tab) == ["Much Wriggling, town 1 / The Fountain Plot / 25 moves", finished_town]
 
-  tab.click("My towns")
-  tab.click(test_tabs.in_row("3 rosettes", "Open"))
+  open_town(tab, "3 rosettes")
   tab.click("Results of election 2")
   expect winners(tab) == "fountain, park, park, fountain, fountain"
 }

@@ -18,11 +18,10 @@ test "a click builds a house, and a second click there builds nothing" {
   expect tab.is_visible("That plot is taken. Choose a vacant one.")
 }
 
-// The tests of ties count plots from 1, as the labels do.
 fn town_with(number: Int, houses: [Int]) -> BrowserTab {
   tab = open_tab("/")
   start_town(tab, number)
-  play(tab, houses.map(plot => plot - 1))
+  play(tab, houses)
   tab
 }
 
@@ -31,7 +30,7 @@ fn marked(tab: BrowserTab) -> List<Int> {
   starred = plots.filter(plot => tab.count(css("#lot-{plot} .tie-star")) == 1)
   expect tab.count(css("[aria-label$='settles the tie']")) == starred.size
   expect starred.all(plot => label_of(tab, plot).ends_with("settles the tie"))
-  starred.map(plot => plot + 1)
+  starred
 }
 
 // A ward's votes for parks, markets and fountains, and the winner that its row and its flag show.
@@ -49,50 +48,50 @@ fn result_in(tab: BrowserTab, ward: Ward) -> Text {
 test "a preview marks the household that would settle a tie" {
   tab = town_with(5, [])
   tab.hover(css("#plot-32"))
-  expect result_in(tab, :earthworm) == "2 0 2 fountains" and marked(tab) == [33]
+  expect result_in(tab, :earthworm) == "2 0 2 fountains" and marked(tab) == [32]
   expect label_of(tab, 32)
     == "Vacant plot 33, in Earthworm. "
       + "In the preview, the Applewhites’ house is in Earthworm, and settles the tie"
   tab.hover(css("#plot-34"))
-  expect result_in(tab, :earthworm) == "2 0 2 parks" and marked(tab) == [24]
+  expect result_in(tab, :earthworm) == "2 0 2 parks" and marked(tab) == [23]
   expect label_of(tab, 23) == "The Satos, 2 people for parks, in Earthworm, settles the tie"
   tab.hover(css("h1"))
   expect marked(tab) == []
 }
 
 test "of two households that are as near the hall, the one on the lower plot chooses" {
-  tab = town_with(5, [15])
-  expect result_in(tab, :earthworm) == "2 0 2 fountains" and marked(tab) == [15]
+  tab = town_with(5, [14])
+  expect result_in(tab, :earthworm) == "2 0 2 fountains" and marked(tab) == [14]
   tab.click("Undo")
   play(tab, [33])
-  expect result_in(tab, :earthworm) == "2 0 2 parks" and marked(tab) == [24]
+  expect result_in(tab, :earthworm) == "2 0 2 parks" and marked(tab) == [23]
 }
 
 test "a household has a say only in its own ward, and the forecast follows the ties" {
-  tab = town_with(1, [12])
+  tab = town_with(1, [11])
   tab.hover(css("#plot-59"))
   previewed = marked(tab)
   play(tab, [59])
   expect label_of(tab, 67) == "The Yeos, 2 people for parks, in Dachshund"
   expect result_in(tab, :conger) == "2 0 2 fountains"
   expect result_in(tab, :dachshund) == "2 2 0 markets"
-  expect marked(tab) == [60, 73] and previewed == [60, 73]
+  expect marked(tab) == [59, 72] and previewed == [59, 72]
   expect tab.attribute(css(".got .street"), "aria-label") == "2 markets and 3 fountains"
 }
 
 test "a household has no say unless it wants one of the tied buildings" {
-  tab = town_with(2, [38, 52, 9])
+  tab = town_with(2, [37, 51, 8])
   expect label_of(tab, 8) == "The Kettles, 1 person for fountains, in Adder"
   expect result_in(tab, :adder) == "2 2 1 markets" and result_in(tab, :conger).starts_with("2 0 2")
-  expect marked(tab) == [11, 90]
+  expect marked(tab) == [10, 89]
   expect label_of(tab, 10).starts_with("The Crumbs")
 }
 
 test "three wishes can be tied, and each tied ward has one mark" {
-  tab = town_with(1, [28, 80, 6, 55])
+  tab = town_with(1, [27, 79, 5, 54])
   expect result_in(tab, :dachshund) == "2 2 2 fountains"
   expect result_in(tab, :earthworm) == "0 2 2 markets"
-  expect marked(tab) == [43, 80]
+  expect marked(tab) == [42, 79]
   expect label_of(tab, 42).starts_with("The Novaks")
     and label_of(tab, 79).starts_with("The Cobbolds")
   look_at(tab, 0)
@@ -135,7 +134,7 @@ test "on a phone, the star is large enough to see, and covers no number or heart
 }
 
 test "a tooltip that's open during Watch follows its house to another ward" {
-  tab = town_with(1, [55, 45, 36, 82, 56, 47])
+  tab = town_with(1, [54, 44, 35, 81, 55, 46])
   tab.click("Watch")
   tab.hover(css("#plot-42"))
   wait(1.2s)
@@ -152,7 +151,7 @@ test "a tooltip that's open during Watch follows its house to another ward" {
 }
 
 test "a tooltip doesn't lag behind its label for even a frame" {
-  tab = town_with(1, [55, 45, 36, 82, 56, 47])
+  tab = town_with(1, [54, 44, 35, 81, 55, 46])
   tab.click("Watch")
   tab.hover(css("#plot-42"))
   always(() => tab.texts(role(:tooltip)).all(said => said == label_of(tab, 42)), () => wait(5s))
@@ -161,7 +160,7 @@ test "a tooltip doesn't lag behind its label for even a frame" {
 }
 
 test "a house has its tooltip even if reaching it ends a preview that had changed its label" {
-  tab = town_with(1, [55, 45, 36, 82, 56])
+  tab = town_with(1, [54, 44, 35, 81, 55])
   tab.hover(css("#plot-40"))
   previewed = label_of(tab, 42)
   tab.hover(css("#plot-42"))

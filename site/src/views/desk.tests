@@ -26,9 +26,7 @@ test "when a move brings two amendments, the second starts where the first ended
 
 test "the minutes of a redrawing give each ward's numbers before and after" with test_tabs {
   tab = open_tab("/")
-  tab.click("New town")
-  tab.type("Town number", "4403")
-  tab.click("Start")
+  start_town(tab, 4403)
   play(tab, [80, 72, 87, 79, 73, 81, 71])
   expect tab.texts(css(".desk li")).last() == "Redrawn: Adder from 2 to 6, Earthworm from 8 to 4."
   expect tab.texts(css(".poll .name b")) == ["6", "7", "6", "6", "4"]

@@ -1,6 +1,6 @@
 import test_tabs { css, open_tab, wait }
 import ../helpers {
-  first_term, fountain_plot, label_of, open_saved_game, play, read_the_news, leaders, start_town,
+  first_term, fountain_town, label_of, leaders, open_saved_game, play, read_the_news, start_town,
   tied_term, winners,
 }
 
@@ -74,7 +74,7 @@ test "an old paper can be read again, and later lodgers don't change it" {
 }
 
 test "each ballot box opens its own election's paper" {
-  tab = open_saved_game(fountain_plot)
+  tab = open_saved_game(fountain_town[..59])
   tab.click("Results of election 1")
   expect tab.texts(css("dialog td"))[25..] == ["Whole town", "15", "12", "8", "35"]
 }
@@ -113,7 +113,7 @@ test "through a whole game, each paper agrees with the houses on the map" {
   set_time_limit(120s)
   tab = open_tab("/")
   tab.set_frame_rate(4)
-  for move, plot in fountain_plot {
+  for move, plot in fountain_town[..59] {
     play(tab, [plot])
     if move % 15 != 9 { continue }
     wait(1s)

@@ -1,5 +1,5 @@
 import test_tabs { css, open_tab }
-import ../helpers { first_term, fountain_plot, open_saved_game, play }
+import ../helpers { first_term, fountain_town, open_saved_game, play }
 
 test "the goals count only what has been won" with test_tabs {
   tab = open_tab("/")
@@ -17,9 +17,9 @@ test "an honest mayor gets no rosette for a forecast that happens to match" with
 }
 
 test "a goal that's met is only on course, until the last move wins its rosette" with test_tabs {
-  tab = open_saved_game(fountain_plot)
+  tab = open_saved_game(fountain_town[..59])
   expect tab.texts(css(".goals .course")) == ["On course", "On course", "On course"]
   expect tab.count(css(".rosette[aria-label='On course']")) == 3 and tab.count(css(".met")) == 0
-  play(tab, [40])
+  play(tab, fountain_town[59..])
   expect tab.count(css(".met .rosette[aria-label='Met']")) == 3 and tab.count(css(".course")) == 0
 }

@@ -1,17 +1,11 @@
-import test_tabs { BrowserTab, css, in_row, open_tab }
+import test_tabs { css, in_row, open_tab }
 import ../helpers {
-  everything_saved, finished_town, first_term, fountain_town, my_towns, open_saved_game, play,
-  saved_game, saved_moves, start_town, third_town, ward_sizes,
+  answer, delete_town, everything_saved, finished_town, first_term, fountain_town, my_towns,
+  open_saved_game, open_town, play, press_delete, saved_game, saved_moves, start_town, third_town,
+  ward_sizes,
 }
 
 with test_tabs
-
-fn choose(tab: BrowserTab, town: Str, button: Str) {
-  tab.click("My towns")
-  tab.click(in_row(town, button))
-}
-
-fn answer(tab: BrowserTab, button: Str) { tab.click(css(".confirm button", text: button)) }
 
 test "the list is empty until there's a game" {
   tab = open_tab("/")
@@ -27,19 +21,17 @@ test "games are listed by their latest change, and can be opened and deleted" {
   play(tab, [45])
   expect my_towns(tab) == [third_town, finished_town]
 
-  choose(tab, "Much Wriggling, town 1", "Open")
+  open_town(tab, "Much Wriggling, town 1")
   expect tab.count(css("dialog")) == 0
   tab.reload()
   expect ward_sizes(tab) == "28 30 28 26 28" and my_towns(tab) == [third_town, finished_town]
 
-  choose(tab, "Upper Fidget, town 3", "Delete")
+  press_delete(tab, "Upper Fidget, town 3")
   expect tab.count(in_row("Much Wriggling, town 1", "Delete")) == 0
   answer(tab, "Cancel")
   tab.click("Back to town")
   expect my_towns(tab) == [third_town, finished_town]
-  choose(tab, "Upper Fidget, town 3", "Delete")
-  answer(tab, "Delete")
-  tab.click("Back to town")
+  delete_town(tab, "Upper Fidget, town 3")
   expect my_towns(tab) == [finished_town]
   tab.reload()
   expect my_towns(tab) == [finished_town]
@@ -50,7 +42,7 @@ test "Delete names the game that it asks about" {
   start_town(tab, 3)
   play(tab, [45])
   start_town(tab, 7)
-  choose(tab, "Upper Fidget, town 3", "Delete")
+  press_delete(tab, "Upper Fidget, town 3")
   expect tab.is_visible("Delete Upper Fidget, town 3?")
   expect tab.is_visible("The Fountain Plot, 1 move. It can’t be brought back.")
 }
@@ -60,7 +52,7 @@ test "a game that's opened can be continued, and the empty one that's left goes"
   start_town(tab, 3)
   play(tab, [45])
   start_town(tab, 2)
-  choose(tab, "Much Wriggling, town 1", "Open")
+  open_town(tab, "Much Wriggling, town 1")
   play(tab, [44])
   expect my_towns(tab) == ["Much Wriggling, town 1 / The Fountain Plot / 2 moves", third_town]
 }
@@ -76,15 +68,13 @@ test "an unreadable game is listed until it's deleted, and spoils no other" {
   play(tab, [44])
   expect tab.stored(:local, "game") == damaged
 
-  choose(tab, "A game that can’t be read", "Delete")
-  answer(tab, "Delete")
+  delete_town(tab, "A game that can’t be read")
   expect tab.stored(:local, "game") is none and saved_moves(tab) == [[45, 44]]
 }
 
 test "an unreadable game can be deleted even if it was the last one opened" {
   tab = open_saved_game([45, 45])
-  choose(tab, "A game that can’t be read", "Delete")
-  answer(tab, "Delete")
+  delete_town(tab, "A game that can’t be read")
   expect everything_saved(tab).is_empty()
 }
 
@@ -112,7 +102,7 @@ test "a game isn't deleted if another tab has played it since the question was a
   tab = open_saved_game([45])
   start_town(tab, 3)
   play(tab, [45])
-  choose(tab, "Much Wriggling, town 1", "Delete")
+  press_delete(tab, "Much Wriggling, town 1")
   tab.store(:local, "game", saved_game([45, 44]), is_heard: each(true, false))
   answer(tab, "Delete")
   expect saved_moves(tab).size == 2
