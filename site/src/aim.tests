@@ -44,7 +44,7 @@ test "a finger tries a plot with one tap, and builds with a second on the same p
 
 // Town 1 before its tenth move, with the keyboard on the ninth house.
 fn before_the_election() -> BrowserTab {
-  tab = open_saved_game(tied_term[..8], edition: "hall_ties")
+  tab = open_saved_game(tied_term[..8])
   play(tab, tied_term[8..9])
   tab
 }

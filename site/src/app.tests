@@ -1,6 +1,8 @@
 import random
 import test_tabs { BrowserTab, css, open_blank_tab, role, wait }
-import ./helpers { first_term, fountain_town, look_at, open_saved_game, play, saved_game }
+import ./helpers {
+  each_rule_for_ties, first_term, fountain_town, look_at, open_saved_game, play, saved_game,
+}
 import ./remarks
 import ./rules/commissions { Commission }
 import ./rules/comparison
@@ -12,7 +14,7 @@ with test_tabs
 
 test "the page and the newspaper's table fit a phone" {
   set_time_limit(120s)
-  tab = open_saved_game(first_term)
+  tab = open_saved_game(first_term, edition: each_rule_for_ties())
   tab.resize(360, 740)
   expect not tab.overflows_horizontally(css("html"))
   tab.click("Results of election 1")
@@ -32,7 +34,7 @@ test "each plot's button lies over its place in the drawing" {
 
 test "random clicks and keys don't break the page, on either side of an election" {
   set_time_limit(120s)
-  tab = open_saved_game(first_term[..each(0, 9)])
+  tab = open_saved_game(first_term[..each(0, 9)], edition: each_rule_for_ties())
   tab.set_frame_rate(4)
   tab.run_random_steps(80)
 }
@@ -53,7 +55,7 @@ fn bottom(tab: BrowserTab, selector: Str) -> F64 {
 
 test "at 1280 by 650, the verdict, the minutes and the timeline all fit" {
   set_time_limit(120s)
-  (commission, edition) = (each("fountains", "fairness"), each("full", "hall_ties"))
+  (commission, edition) = (each("fountains", "fairness"), each_rule_for_ties())
   tab = small_window(saved_game(fountain_town, commission: commission, edition: edition))
   for move in [0, 7, 10, 25, 40, 60] {
     look_at(tab, move)
@@ -63,7 +65,7 @@ test "at 1280 by 650, the verdict, the minutes and the timeline all fit" {
 
 test "the timeline's slider stays where it is while it's moved" {
   set_time_limit(120s)
-  tab = open_saved_game(fountain_town)
+  tab = open_saved_game(fountain_town, edition: each_rule_for_ties())
   for (width, height) in [(1280, 650), (1070, 700), (800, 1000), (360, 740)] {
     tab.resize(width, height)
     places = [60, 59, 40, 24, 0].map(move => {
@@ -77,7 +79,7 @@ test "the timeline's slider stays where it is while it's moved" {
 
 test "at 1280 by 650, there's room for five minutes under a full line of tiles" {
   moves = [19, 11, 12, 18, 20, 27, 28, 5, 10, 17]
-  tab = small_window(saved_game(moves, town: 19, edition: each("full", "hall_ties")))
+  tab = small_window(saved_game(moves, town: 19, edition: each_rule_for_ties()))
   expect tab.count(css(".desk li")) == 5 and bottom(tab, ".desk") <= 650.0
 }
 
@@ -95,7 +97,7 @@ test "at 1280 by 650, the page fits with long minutes, or with a full ward's bui
     (900, six_changes, 6, ".desk li:last-child", "Adder (12) gives 3 people to Conger (6)."),
     (6, full_ward, 4, ".held p:not(.note)", "The ward is full, so build it anywhere"),
   )
-  tab = small_window(saved_game(moves, town: number, edition: "hall_ties"))
+  tab = small_window(saved_game(moves, town: number))
   expect tab.count(css(".desk li")) == changes and tab.texts(css(part))[0].ends_with(ending)
   expect bottom(tab, ".page, .desk") <= 650.0
 }
@@ -105,7 +107,7 @@ type Means = wheel | keys | finger
 test "minutes that don't fit can be read to their end, and the next begin at their top" {
   set_time_limit(120s)
   (number, moves) = each((6041, two_redrawings), (900, six_changes))
-  tab = small_window(saved_game(moves, town: number, edition: "hall_ties"))
+  tab = small_window(saved_game(moves, town: number))
   (minutes, top) = (css("#minutes"), tab.bounding_boxes(css(".desk li"))[0].y)
   expect bottom(tab, ".desk li") > bottom(tab, "#minutes") + 1.0
   match Means.all[each(0..Means.all.size)] {
@@ -163,14 +165,7 @@ test "at 1280 by 650, the page fits at the wordiest moves of 300 packed games" {
     + positions.sorted_by(position => -position.verdict)[..3]
   for at, position in wordiest {
     commission = Commission.all[at % 3].name
-    tab = small_window(
-      saved_game(
-        position.moves,
-        town: position.number,
-        commission: commission,
-        edition: "hall_ties",
-      )
-    )
+    tab = small_window(saved_game(position.moves, town: position.number, commission: commission))
     expect tab.is_visible("Today: move {position.moves.size} of {position.moves.size}")
     expect bottom(tab, ".page, .panel") <= 650.0 and not tab.overflows_horizontally(css("html"))
     tab.close()
@@ -179,7 +174,7 @@ test "at 1280 by 650, the page fits at the wordiest moves of 300 packed games" {
 
 test "on a small phone, the buttons and My towns stay on the screen" {
   set_time_limit(120s)
-  tab = open_saved_game(first_term)
+  tab = open_saved_game(first_term, edition: each_rule_for_ties())
   tab.resize(320, 640)
   look_at(tab, 3)
   tab.click("My towns")
@@ -207,7 +202,7 @@ test "a tooltip says what its house or tile does now, whatever has changed the t
 
   // A preview changes only houses, and it takes the mouse.
   if upset == :preview and not (is_focused and subject == "#plot-42") { return }
-  tab = open_saved_game(fountain_town[..upset.moves_before], edition: "hall_ties")
+  tab = open_saved_game(fountain_town[..upset.moves_before])
   other = test_tabs.open_tab("/")
   tab.set_frame_rate(4)
   if upset == :watch { tab.click("Watch") }

@@ -2,6 +2,7 @@
 // and the plots' ids do, so the number in a plot's label is one more.
 import codec
 import test_tabs { BrowserTab, css, in_row, open_blank_tab, wait }
+import ./rules/editions { Edition }
 import ./rules/entry
 
 // The first ten moves of a game in town 1. They leave these households in each ward:
@@ -24,35 +25,35 @@ pub const fountain_town: List<Int> = [
   68, 83, 34, 33, 51, 5, 25, 0, 12, 7, 17, 28, 77, 86, 40,
 ]
 
-// A game from before the clerk could redraw, which leaves the wards with 2, 9, 7, 9 and 8.
-pub const old_clerks_town =
-  `{"number":4403,"commission":"fountains","moves":[80,72,87,79,73,81,71,78,88,63]}`
+// Ten moves in town 4403. A clerk who can't redraw leaves the wards with 2, 9, 7, 9 and 8.
+pub const walled_off_term: List<Int> = [80, 72, 87, 79, 73, 81, 71, 78, 88, 63]
 
-// What the page saved for town 1 before it had an archive, once these moves have been made. In that
-// edition, the cheaper building wins a tie.
+// A game's text, with no seal. It has today's rules, unless a test asks for an older edition.
 pub fn saved_game(
   moves: [Int],
   town: Int = 1,
   commission: Str = "fountains",
-  edition: Str = "full",
+  edition: Edition = editions.latest,
 ) -> Text {
+  // These are spelled out as each edition's page wrote them, so that a change to them is noticed.
+  powers = match edition {
+    :handovers_only => ""
+    :cheapest_ties => `,"powers":"full"`
+    :hall_ties => `,"powers":"hall_ties"`
+  }
+
   listed = moves.map(plot => "{plot}").join(",")
-  `{"number":`
-    + "{town}"
-    + `,"commission":"`
-    + commission
-    + `","moves":[`
-    + listed
-    + `],"powers":"`
-    + edition
-    + `"}`
+  "\{\"number\":{town},\"commission\":\"{commission}\",\"moves\":[{listed}]{powers}}"
 }
+
+// Runs a test twice, on a game of today's and on an older one.
+pub fn each_rule_for_ties() -> Edition { each(Edition.hall_ties, Edition.cheapest_ties) }
 
 pub fn open_saved_game(
   moves: [Int],
   town: Int = 1,
   commission: Str = "fountains",
-  edition: Str = "full",
+  edition: Edition = editions.latest,
 ) -> BrowserTab {
   tab = open_blank_tab()
   tab.store(:local, "game", saved_game(moves, town: town, commission: commission, edition: edition))

@@ -1,6 +1,7 @@
 import test_tabs { css, open_tab }
 import ./helpers {
-  first_term, fountain_town, label_of, open_saved_game, play, saved_game, saved_moves, start_town,
+  each_rule_for_ties, first_term, fountain_town, label_of, open_saved_game, play, saved_game,
+  saved_moves, start_town,
 }
 import ./keyboard
 
@@ -41,8 +42,10 @@ type Deed = build | undo | found_a_town
 
 test "whatever a player does, it changes only a game that they could see" {
   (deed, seen, newest) = (Deed.all[each(0..Deed.all.size)], each(1, 2), each(1, 2))
-  tab = open_saved_game(first_term[..seen])
-  tab.store(:local, "game", saved_game(first_term[..newest]), is_heard: false)
+  edition = each_rule_for_ties()
+  theirs = saved_game(first_term[..newest], edition: edition)
+  tab = open_saved_game(first_term[..seen], edition: edition)
+  tab.store(:local, "game", theirs, is_heard: false)
   match deed {
     :build => play(tab, [45])
     :undo => tab.click("Undo")
@@ -52,7 +55,7 @@ test "whatever a player does, it changes only a game that they could see" {
     }
   }
 
-  is_changed = tab.stored(:local, "game") != saved_game(first_term[..newest])
+  is_changed = tab.stored(:local, "game") != theirs
   expect is_changed == (seen == newest and deed != :found_a_town)
   expect is_changed
     or tab.count(css(".turn.past")) == if deed == :found_a_town { 0 } else { newest }
@@ -64,7 +67,7 @@ fn moves_kept(tab: test_tabs.BrowserTab) -> Int? { saved_moves(tab).last()?.size
 test "no button in a dialog loses a move for good" {
   set_time_limit(120s)
   opener = each("New town", "How to play", "Results of election 1", "Read the final report")
-  tab = open_saved_game(fountain_town)
+  tab = open_saved_game(fountain_town, edition: each_rule_for_ties())
   tab.click(opener)
   for label in tab.texts(css("dialog button")).filter(text => not text.is_empty()) {
     tab.store(:local, "game.open", "game")

@@ -1,9 +1,10 @@
-import test_tabs { BrowserTab, css, open_blank_tab, open_tab, wait }
+import test_tabs { BrowserTab, css, open_tab, wait }
 import ./helpers {
-  everything_saved, first_term, fountain_town, leaders, link_to, look_at, my_towns, old_clerks_town,
-  open_saved_game, open_town, play, read_the_news, saved_game, saved_moves, start_town, third_town,
-  tied_term, town_shown, ward_sizes,
+  each_rule_for_ties, everything_saved, first_term, fountain_town, leaders, link_to, look_at,
+  my_towns, open_saved_game, open_town, play, read_the_news, saved_game, saved_moves, start_town,
+  third_town, tied_term, town_shown, walled_off_term, ward_sizes,
 }
+import ./rules/editions { Edition }
 
 with test_tabs
 
@@ -26,7 +27,11 @@ fn friends_tab() -> BrowserTab {
 
 test "a link shows a friend the town, which they can leave or copy" {
   set_time_limit(120s)
-  mine = open_saved_game(fountain_town)
+  (edition, built) = each(
+    (Edition.hall_ties, "8 parks and 12 fountains"),
+    (Edition.cheapest_ties, "9 parks and 11 fountains"),
+  )
+  mine = open_saved_game(fountain_town, edition: edition)
   mine.click("Read the final report")
   mine.click(css("dialog button", text: "Copy link"))
   address = copied_link(mine)
@@ -35,7 +40,7 @@ test "a link shows a friend the town, which they can leave or copy" {
   tab = friends_tab()
   tab.visit(address)
   expect tab.is_visible("A shared town") and town_shown(tab) == town_shown(mine)
-  expect tab.attribute(css(".got .street"), "aria-label") == "9 parks and 11 fountains"
+  expect tab.attribute(css(".got .street"), "aria-label") == built
   expect my_towns(tab) == [third_town]
   tab.click("Back to my town")
   expect tab.is_visible("Upper Fidget") and not tab.is_visible("A shared town")
@@ -54,7 +59,7 @@ test "a link shows a friend the town, which they can leave or copy" {
 test "a shared town can be looked through, but not built on or undone, and nothing is saved" {
   tab = open_saved_game(first_term[..3])
   saved = everything_saved(tab)
-  tab.visit(link_to(saved_game(first_term[..each(3, 10)])))
+  tab.visit(link_to(saved_game(first_term[..each(3, 10)], edition: each_rule_for_ties())))
   town = town_shown(tab)
   tab.hover(css("#plot-32"))
   expect tab.count(css(".planned")) == 0 and tab.is_disabled("Undo")
@@ -80,9 +85,7 @@ test "a link that's cut short, unreadable or holds a forbidden move leaves me in
 }
 
 test "a link holds the whole game and its clerk, whichever move is showing" {
-  mine = open_blank_tab()
-  mine.store(:local, "game", old_clerks_town)
-  mine.visit("/")
+  mine = open_saved_game(walled_off_term, town: 4403, edition: :handovers_only)
   look_at(mine, 4)
   mine.click("Copy link")
   tab = open_tab(copied_link(mine), browser: "friend")
@@ -112,7 +115,8 @@ test "starting a town or opening one of mine leaves a shared town" {
 }
 
 test "a link holds its game's rule for ties" {
-  (edition, in_hand) = each(("full", "Adder’s market"), ("hall_ties", "Adder’s fountain"))
+  (edition, in_hand) =
+    each((Edition.hall_ties, "Adder’s fountain"), (Edition.cheapest_ties, "Adder’s market"))
   mine = open_saved_game(tied_term, edition: edition)
   mine.click("Copy link")
   tab = open_tab(copied_link(mine), browser: "friend")
@@ -135,8 +139,7 @@ test "a link is written just as it always has been" {
 }
 
 test "playing a shared town again leaves it for a new game of my own" {
-  game = saved_game(fountain_town, commission: "markets", edition: "hall_ties")
-  tab = open_tab(link_to(game))
+  tab = open_tab(link_to(saved_game(fountain_town, commission: "markets")))
   expect tab.is_visible("A shared town")
   tab.click("Read the final report")
   tab.click("Play it again")

@@ -1,8 +1,8 @@
 import random
 import test_tabs { BrowserTab, css, open_blank_tab, open_tab }
 import ./helpers {
-  carry_over, everything_saved, fountain_town, leaders, look_at, my_towns, play, saved_game,
-  start_town,
+  carry_over, each_rule_for_ties, everything_saved, fountain_town, leaders, look_at, my_towns, play,
+  saved_game, start_town,
 }
 import ./rules/entry { Entry }
 import ./rules/ledger
@@ -64,7 +64,8 @@ test "two tabs that sleep by turns lose no move but the one that's undone" {
 
 test "200 finished games are all kept and listed, and the open one can be played" {
   set_time_limit(240s)
-  finished = ledger.parse(saved_game(fountain_town)) else panic("that isn't a game")
+  finished = ledger.parse(saved_game(fountain_town, edition: each_rule_for_ties()))
+    else panic("that isn't a game")
   tab = open_blank_tab()
   for number in 1..=200 {
     tab.store(:local, "game/{number}", Entry(finished, number).text())

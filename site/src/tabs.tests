@@ -37,7 +37,7 @@ test "a tab keeps its empty town and commission when another tab leaves that tow
 test "a tab keeps its empty town while another plays on from a link and starts towns" {
   one = open_tab("/")
   start_town(one, 7)
-  other = open_tab(link_to(saved_game([45, 44], town: 3, edition: "hall_ties")))
+  other = open_tab(link_to(saved_game([45, 44], town: 3)))
   other.click("Play on from here")
   for number in [12, 13] {
     expect one.is_visible("Nether Twitching")
@@ -108,7 +108,7 @@ test "a tab that slept through the deletion says only that, and builds nothing" 
 
 test "in a shared town, the news of a deletion waits for the way back" {
   (one, other) = (tab_in_town_3(), open_tab("/"))
-  one.visit(link_to(saved_game([45, 44], town: 3, edition: "hall_ties")))
+  one.visit(link_to(saved_game([45, 44], town: 3)))
   start_town(other, 7)
   delete_town(other, "Upper Fidget, town 3")
   expect one.is_visible("A shared town") and not one.is_visible(deleted)

@@ -1,14 +1,14 @@
 import test_tabs { css, open_tab, wait }
 import ./helpers {
-  everything_saved, finished_town, first_term, fountain_town, label_of, leaders, look_at, my_towns,
-  old_clerks_town, open_saved_game, open_town, play, read_the_news, saved_moves, start_town,
-  tied_term, town_shown, ward_sizes, winners,
+  each_rule_for_ties, everything_saved, finished_town, first_term, fountain_town, label_of, leaders,
+  look_at, my_towns, open_saved_game, open_town, play, read_the_news, saved_moves, start_town,
+  tied_term, town_shown, walled_off_term, ward_sizes, winners,
 }
 
 with test_tabs
 
 test "an earlier move shows the town as it was, and a reload returns to today" {
-  tab = open_saved_game(fountain_town)
+  tab = open_saved_game(fountain_town, edition: each_rule_for_ties())
   look_at(tab, 12)
   expect tab.is_visible("Looking back: move 12 of 60") and ward_sizes(tab) == "7 10 8 5 7"
   expect tab.texts(css(".goals .note"))[2] == "2 of 28" and tab.is_visible("Conger’s park")
@@ -23,7 +23,7 @@ test "an earlier move shows the town as it was, and a reload returns to today" {
 }
 
 test "nothing can be tried, built or undone at an earlier move" {
-  tab = open_saved_game(fountain_town[..each(13, 60)])
+  tab = open_saved_game(fountain_town[..each(13, 60)], edition: each_rule_for_ties())
   look_at(tab, 12)
   (town, saved) = (town_shown(tab), everything_saved(tab))
   tab.hover(css("#plot-89"))
@@ -54,7 +54,7 @@ test "every move that's looked back at shows what it did when it was played" {
 
 test "a newspaper leads to its election's map, and Watch runs from there to the end" {
   set_time_limit(120s)
-  tab = open_saved_game(fountain_town)
+  tab = open_saved_game(fountain_town, edition: each_rule_for_ties())
   tab.set_frame_rate(4)
   saved = everything_saved(tab)
   tab.click("Results of election 2")
@@ -112,7 +112,7 @@ test "the keyboard goes along the timeline, which grows with the game" {
 
 test "playing on from an earlier move can change an election, and the original is kept" {
   set_time_limit(120s)
-  tab = open_saved_game(fountain_town)
+  tab = open_saved_game(fountain_town, edition: each_rule_for_ties())
   look_at(tab, 24)
   tab.click("Play on from here")
   play(tab, [71])
@@ -137,9 +137,7 @@ test "playing on while watching copies the move that's showing, and stops there"
 }
 
 test "a copy keeps the clerk that its game was begun with, and a new game has today's" {
-  tab = test_tabs.open_blank_tab()
-  tab.store(:local, "game", old_clerks_town)
-  tab.visit("/")
+  tab = open_saved_game(walled_off_term, town: 4403, edition: :handovers_only)
   expect my_towns(tab) == ["Nether Fidget, town 4403 / The Fountain Plot / 10 moves"]
   expect ward_sizes(tab) == "2 9 7 9 8"
   look_at(tab, 9)
@@ -154,7 +152,7 @@ test "a copy keeps the clerk that its game was begun with, and a new game has to
 }
 
 test "a copy keeps its game's rule for ties, and a new game has today's" {
-  tab = open_saved_game(tied_term)
+  tab = open_saved_game(tied_term, edition: :cheapest_ties)
   look_at(tab, 9)
   tab.click("Play on from here")
   play(tab, tied_term[9..])

@@ -1,13 +1,13 @@
-import ../helpers { fountain_town, old_clerks_town, saved_game }
+import ../helpers { each_rule_for_ties, fountain_town, saved_game, walled_off_term }
 
 test "a link gives its game back, and gives none if it's cut short anywhere" {
+  edition = each_rule_for_ties()
   text = each(
-    old_clerks_town,
-    saved_game([]),
-    saved_game([0]),
-    saved_game([45]),
-    saved_game(fountain_town),
-    saved_game(fountain_town, edition: "hall_ties"),
+    saved_game(walled_off_term, town: 4403, edition: :handovers_only),
+    saved_game([], edition: edition),
+    saved_game([0], edition: edition),
+    saved_game([45], edition: edition),
+    saved_game(fountain_town, edition: edition),
   )
   game = ledger.parse(text) else panic("that isn't a game")
   whole = write(game)

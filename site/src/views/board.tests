@@ -99,7 +99,7 @@ test "three wishes can be tied, and each tied ward has one mark" {
 }
 
 test "a label says so if the house would settle the tie in another ward" {
-  tab = open_saved_game(tied_term[..5], edition: "hall_ties")
+  tab = open_saved_game(tied_term[..5])
   tab.hover(css("#plot-5"))
   expect label_of(tab, 67)
     == "The Yeos, 2 people for parks, in Bootlace. "
@@ -109,7 +109,7 @@ test "a label says so if the house would settle the tie in another ward" {
 }
 
 test "no house is marked in a game from before ties were settled at the hall" {
-  tab = open_saved_game(tied_term)
+  tab = open_saved_game(tied_term, edition: :cheapest_ties)
   expect result_in(tab, :adder) == "0 3 3 markets" and marked(tab) == []
 }
 
@@ -123,7 +123,7 @@ const crowded_tie: List<Int> = [
 
 test "on a phone, the star is large enough to see, and covers no number or heart" {
   set_time_limit(120s)
-  tab = open_saved_game(crowded_tie, edition: "hall_ties")
+  tab = open_saved_game(crowded_tie)
   tab.resize(360, 740)
   wait(1s)
   expect tab.count(css(".lots > g:has(.tie-star) .heart")) == 1

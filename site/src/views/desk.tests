@@ -1,7 +1,9 @@
 import test_tabs { css, open_tab }
 import ../helpers {
-  first_term, label_of, open_saved_game, play, read_the_news, start_town, ward_sizes,
+  each_rule_for_ties, first_term, label_of, open_saved_game, play, read_the_news, start_town,
+  ward_sizes,
 }
+import ../rules/editions { Edition }
 
 test "the clerk's minutes say what he did to the map" with test_tabs {
   tab = open_tab("/")
@@ -13,7 +15,7 @@ test "the clerk's minutes say what he did to the map" with test_tabs {
 }
 
 test "when a move brings two amendments, the second starts where the first ended" with test_tabs {
-  tab = open_saved_game([53, 62, 31, 57, 63])
+  tab = open_saved_game([53, 62, 31, 57, 63], edition: each_rule_for_ties())
   expect tab.texts(css(".poll .name"))[2..] == ["Conger 6", "Dachshund 5", "Earthworm 3"]
   play(tab, [73])
   expect label_of(tab, 73) == "The Bagshaws, 3 people for markets, in Conger"
@@ -34,8 +36,10 @@ test "the minutes of a redrawing give each ward's numbers before and after" with
 }
 
 test "the clerk doesn't call the wards equal when they aren't" with test_tabs {
-  tab = open_saved_game(first_term + [32, 49, 88, 78])
-  expect tab.texts(css(".poll .name b")) == ["6", "8", "8", "10", "9"]
+  (edition, buildings, sizes) =
+    each((Edition.hall_ties, 1, "6 7 7 8 7"), (Edition.cheapest_ties, 4, "6 8 8 10 9"))
+  tab = open_saved_game(first_term + [32, 49, 88, 78][..buildings], edition: edition)
+  expect ward_sizes(tab) == sizes
   expect tab.texts(css(".desk q")) == ["No amendments. I checked twice."]
 }
 

@@ -1,7 +1,7 @@
 import test_tabs { css, open_tab, wait }
 import ../helpers {
-  first_term, fountain_town, label_of, leaders, open_saved_game, play, read_the_news, start_town,
-  tied_term, winners,
+  each_rule_for_ties, first_term, fountain_town, label_of, leaders, open_saved_game, play,
+  read_the_news, start_town, tied_term, winners,
 }
 
 with test_tabs
@@ -56,7 +56,7 @@ test "the paper names the households that settled the ties, as the preview had t
 }
 
 test "in a game from before ties were settled at the hall, the treasurer still settles them" {
-  tab = open_saved_game(first_term[..9])
+  tab = open_saved_game(first_term[..9], edition: :cheapest_ties)
   play(tab, first_term[9..])
   wait(1s)
   expect winners(tab) == "park, fountain, park, market, park"
@@ -74,7 +74,7 @@ test "an old paper can be read again, and later lodgers don't change it" {
 }
 
 test "each ballot box opens its own election's paper" {
-  tab = open_saved_game(fountain_town[..59])
+  tab = open_saved_game(fountain_town[..59], edition: each_rule_for_ties())
   tab.click("Results of election 1")
   expect tab.texts(css("dialog td"))[25..] == ["Whole town", "15", "12", "8", "35"]
 }
@@ -136,7 +136,7 @@ const tied_town: List<Int> = [
 ]
 
 test "the paper underlines nothing for the whole town when that's tied" {
-  tab = open_saved_game(tied_town, edition: "hall_ties")
+  tab = open_saved_game(tied_town)
   tab.click("Results of election 1")
   expect tab.texts(css("dialog td"))[25..29] == ["Whole town", "15", "12", "8"]
   expect tab.texts(css("dialog tbody tr:last-child .won")) == ["15"]
@@ -151,7 +151,7 @@ test "the paper underlines nothing for the whole town when that's tied" {
 
 test "nor does it in a game from before ties were settled at the hall" {
   // Bootlace's building is a park here, so it's put where it brings no more lodgers.
-  tab = open_saved_game(tied_town[..11] + [49] + tied_town[12..])
+  tab = open_saved_game(tied_town[..11] + [49] + tied_town[12..], edition: :cheapest_ties)
   tab.click("Results of election 2")
   expect tab.texts(css("dialog td"))[25..29] == ["Whole town", "26", "26", "14"]
   expect tab.count(css("dialog tbody tr:last-child .won")) == 0

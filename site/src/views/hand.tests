@@ -1,5 +1,5 @@
 import test_tabs { css, open_tab, role, wait }
-import ../helpers { first_term, label_of, open_saved_game, play, read_the_news }
+import ../helpers { each_rule_for_ties, first_term, label_of, open_saved_game, play, read_the_news }
 
 with test_tabs
 
@@ -51,7 +51,7 @@ test "the keyboard can ask who's next in line, as a pointer can, with one stop o
 
 test "the 14 tiles that follow an election are large enough to read, and don't overlap" {
   set_time_limit(120s)
-  tab = open_saved_game(first_term)
+  tab = open_saved_game(first_term, edition: each_rule_for_ties())
   for (width, height) in [(1280, 650), (360, 740)] {
     tab.resize(width, height)
     boxes = tab.bounding_boxes(css(".queue li"))

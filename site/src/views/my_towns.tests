@@ -1,8 +1,8 @@
 import test_tabs { css, in_row, open_tab }
 import ../helpers {
-  answer, delete_town, everything_saved, finished_town, first_term, fountain_town, my_towns,
-  open_saved_game, open_town, play, press_delete, saved_game, saved_moves, start_town, third_town,
-  ward_sizes,
+  answer, delete_town, each_rule_for_ties, everything_saved, finished_town, first_term,
+  fountain_town, my_towns, open_saved_game, open_town, play, press_delete, saved_game, saved_moves,
+  start_town, third_town, ward_sizes,
 }
 
 with test_tabs
@@ -15,7 +15,7 @@ test "the list is empty until there's a game" {
 
 test "games are listed by their latest change, and can be opened and deleted" {
   set_time_limit(120s)
-  tab = open_saved_game(fountain_town)
+  tab = open_saved_game(fountain_town, edition: each_rule_for_ties())
   start_town(tab, 2)
   start_town(tab, 3)
   play(tab, [45])

@@ -1,5 +1,6 @@
 import test_tabs { css, open_tab }
 import ../helpers { first_term, open_saved_game, play }
+import ../rules/editions { Edition }
 
 test "the poll and the halls' flags show how each ward would vote" with test_tabs {
   tab = open_tab("/")
@@ -17,12 +18,12 @@ test "the poll and the halls' flags show how each ward would vote" with test_tab
 
 test "the note and How to play give the rule for ties that this game has" with test_tabs {
   (edition, note) = each(
-    ("hall_ties", "In a tie, the tied household nearest the hall (★) chooses."),
-    ("full", "In this older game, parks win a tie, and then markets."),
+    (Edition.hall_ties, "In a tie, the tied household nearest the hall (★) chooses."),
+    (Edition.cheapest_ties, "In this older game, parks win a tie, and then markets."),
   )
   tab = open_saved_game([], edition: edition)
   expect tab.texts(css(".poll .note")) == ["10 votes from 10 residents. {note}"]
   tab.click("How to play")
   expect tab.has_text(css("dialog"), "the one nearest its hall chooses")
-  expect tab.has_text(css("dialog"), "its ties go to parks") == (edition == "full")
+  expect tab.has_text(css("dialog"), "its ties go to parks") == (edition == :cheapest_ties)
 }

@@ -1,7 +1,9 @@
 import test_tabs { BrowserTab, css, open_tab, wait }
 import ../helpers {
-  fountain_town, my_towns, open_saved_game, play, read_the_news, saved_game, saved_moves,
+  each_rule_for_ties, fountain_town, my_towns, open_saved_game, play, read_the_news, saved_game,
+  saved_moves,
 }
+import ../rules/editions { Edition }
 import ../rules/ledger { Ledger }
 import ../rules/wishes { Wish }
 
@@ -22,7 +24,7 @@ const honest_town: List<Int> = [
   81, 16, 86, 31, 26, 44, 76, 13, 20, 23, 17, 11, 90, 65, 40,
 ]
 
-fn finish_game(moves: [Int], commission: Str, edition: Str = "full") -> BrowserTab {
+fn finish_game(moves: [Int], commission: Str, edition: Edition = editions.latest) -> BrowserTab {
   tab = open_saved_game(moves[..59], commission: commission, edition: edition)
   expect tab.is_visible("This is the last move.") and tab.is_visible("The last election is over")
   play(tab, moves[59..])
@@ -44,7 +46,7 @@ fn residents_on_map(tab: BrowserTab) -> List<Int> {
 
 test "careful placement fills the town with fountains, and earns three rosettes" {
   // At the hall, fountains win one of the first election's ties.
-  (edition, parks, fountains) = each(("full", 9, 11), ("hall_ties", 8, 12))
+  (edition, parks, fountains) = each((Edition.hall_ties, 8, 12), (Edition.cheapest_ties, 9, 11))
   tab = finish_game(fountain_town, "fountains", edition: edition)
   expect tab.is_visible("Three rosettes! They’re measuring you for a statue.")
   expect tab.texts(css("dialog .goals .note"))
@@ -69,7 +71,7 @@ const before_redrawing: List<Int> = [
 
 test "a game that was saved before the clerk could redraw ends as it would have" {
   tab = open_tab("/")
-  tab.store(:local, "game", saved_game(before_redrawing).replace(`,"powers":"full"`, ""))
+  tab.store(:local, "game", saved_game(before_redrawing, edition: :handovers_only))
   play(tab, [0])
   tab.reload()
   expect tab.texts(css(".goals .note")) == ["7 ahead", "12 of 11", "31 of 28"]
@@ -82,14 +84,14 @@ test "a game that was saved before the clerk could redraw ends as it would have"
 }
 
 test "all three rosettes of Market Forces can be won" {
-  tab = finish_game(market_forces, "markets", edition: each("full", "hall_ties"))
+  tab = finish_game(market_forces, "markets", edition: each_rule_for_ties())
   expect tab.is_visible("Three rosettes! They’re measuring you for a statue.")
   expect tab.texts(css("dialog .goals .note")) == ["9 ahead", "14 of 13", "35 of 30"]
   expect buildings_in(tab, ".lots") == [5, 14, 1] and tab.count(css(".lots .heart")) == 35
 }
 
 test "all three rosettes of An Honest Town can be won" {
-  tab = finish_game(honest_town, "fairness", edition: each("full", "hall_ties"))
+  tab = finish_game(honest_town, "fairness", edition: each_rule_for_ties())
   expect tab.is_visible("Three rosettes! They’re measuring you for a statue.")
   expect tab.texts(css("dialog .goals .note")) == ["0 off", "0 off", "44 of 38"]
   expect tab.count(css(".lots .heart")) == 44
@@ -103,7 +105,7 @@ test "all three rosettes of An Honest Town can be won" {
 
 test "a town that's one household short has two rosettes, in its report and in My towns" {
   moves = fountain_town[..52] + [66, 26, 3, 0, 12, 60, 87, 21]
-  tab = finish_game(moves, "fountains", edition: "hall_ties")
+  tab = finish_game(moves, "fountains")
   expect tab.is_visible("Two rosettes. There’s talk of a plaque.")
   expect tab.texts(css("dialog .goals .note")) == ["4 ahead", "12 of 11", "27 of 28"]
   tab.click("Back to town")
@@ -111,7 +113,7 @@ test "a town that's one household short has two rosettes, in its report and in M
 }
 
 test "the town of fountains pleases just enough households for one rosette of Market Forces" {
-  tab = finish_game(fountain_town, "markets", edition: "hall_ties")
+  tab = finish_game(fountain_town, "markets")
   expect tab.is_visible("One rosette, and a polite letter.")
   expect tab.texts(css("dialog .goals .note")) == ["12 behind", "0 of 13", "30 of 30"]
   tab.click("Back to town")
@@ -119,14 +121,15 @@ test "the town of fountains pleases just enough households for one rosette of Ma
 }
 
 test "the town of fountains earns an honest mayor nothing" {
-  tab = finish_game(fountain_town, "fairness")
+  (edition, off) = each((Edition.hall_ties, "6 off"), (Edition.cheapest_ties, "5 off"))
+  tab = finish_game(fountain_town, "fairness", edition: edition)
   expect tab.is_visible("No rosettes. The wards wriggled free.")
   expect tab.count(css("dialog .met")) == 0
-  expect tab.texts(css("dialog .goals .note")) == ["5 off", "5 off", "30 of 38"]
+  expect tab.texts(css("dialog .goals .note")) == [off, off, "30 of 38"]
 }
 
 test "a finished town takes no more tiles, and can be played again from its report" {
-  tab = finish_game(fountain_town, "fountains")
+  tab = finish_game(fountain_town, "fountains", edition: each_rule_for_ties())
   read_the_news(tab)
   play(tab, [45])
   expect tab.is_visible("The town is finished.")
@@ -136,7 +139,7 @@ test "a finished town takes no more tiles, and can be played again from its repo
 }
 
 test "a finished town that's played again is kept" {
-  tab = finish_game(fountain_town, "fountains")
+  tab = finish_game(fountain_town, "fountains", edition: each_rule_for_ties())
   tab.click("Play it again")
   tab.reload()
   expect tab.is_visible("The Fairweathers") and saved_moves(tab) == [[], fountain_town]
