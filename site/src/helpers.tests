@@ -111,14 +111,6 @@ pub fn everything_saved(tab: BrowserTab) -> List<(Text, Text?)> {
   tab.stored_keys(:local).map(key => (key, tab.stored(:local, key)))
 }
 
-// A test can't put a tab to sleep, so each has its own browser, and the storage is carried over.
-pub fn carry_over(from: BrowserTab, to: BrowserTab, is_heard: Bool) {
-  keys = from.stored_keys(:local) + to.stored_keys(:local)
-  for key in Set.of(keys) {
-    to.store(:local, key, from.stored(:local, key), is_heard: is_heard)
-  }
-}
-
 // The moves of each readable game that the browser holds, the most recently changed first.
 pub fn saved_moves(tab: BrowserTab) -> List<List<Int>> {
   everything_saved(tab)

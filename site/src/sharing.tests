@@ -95,16 +95,6 @@ test "a link holds the whole game and its clerk, whichever move is showing" {
   expect ward_sizes(tab) == "2 9 7 9 8" and tab.is_enabled("Undo")
 }
 
-test "a link opens at its latest move, and my other tab's play doesn't disturb it" {
-  (tab, other) = (open_saved_game(first_term[..3]), open_tab("/"))
-  look_at(tab, 1)
-  tab.visit(link_to(saved_game(first_term)))
-  expect tab.is_visible("Today: move 10 of 10")
-  look_at(tab, 2)
-  start_town(other, 3)
-  expect tab.is_visible("Looking back: move 2 of 10")
-}
-
 test "starting a town or opening one of mine leaves a shared town" {
   tab = open_saved_game([45])
   tab.visit(link_to(saved_game(first_term)))

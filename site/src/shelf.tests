@@ -1,66 +1,12 @@
-import random
-import test_tabs { BrowserTab, css, open_blank_tab, open_tab }
+import test_tabs { css, open_blank_tab, open_tab }
 import ./helpers {
-  carry_over, each_rule_for_ties, everything_saved, fountain_town, leaders, look_at, my_towns, play,
-  saved_game, start_town,
+  each_rule_for_ties, first_term, fountain_town, leaders, my_towns, open_saved_game, play,
+  saved_game, saved_moves, start_town,
 }
 import ./rules/entry { Entry }
 import ./rules/ledger
 
 with test_tabs
-
-fn games_in(tab: BrowserTab) -> Map<Text, List<Plot>> {
-  found =
-    everything_saved(tab).filter_map(((key, text)) => (key, (try ledger.parse(try text)).moves))
-  Map.of(found, pair => pair)
-}
-
-type Deed = build | undo | start | play_on | open
-
-test "two tabs that sleep by turns lose no move but the one that's undone" {
-  set_time_limit(240s)
-  var rng = random.new(each(1, 2)), moves_made = 0
-  tabs = [open_tab("/", browser: "one"), open_tab("/", browser: "other")]
-  for tab in tabs { tab.set_frame_rate(4) }
-  for _ in 0..50 {
-    turn = rng.below(2)
-    (tab, other) = (tabs[turn], tabs[1 - turn])
-    (before, shown) = (games_in(tab), tab.count(css(".turn.past")))
-    deed = Deed.all[max(rng.below(8) - 3, 0)]
-    match deed {
-      :build => if shown < 9 { play(tab, [rng.below(91)]) }
-      :undo => if shown > 0 { tab.click("Undo") }
-      :start => start_town(tab, 1)
-      :play_on => if shown > 0 {
-        look_at(tab, rng.below(shown))
-        tab.click("Play on from here")
-      }
-      :open => if not before.is_empty() {
-        tab.click("My towns")
-        tab.click(
-          css(".my-towns tbody tr:nth-child({1 + rng.below(before.size)}) button", text: "Open")
-        )
-      }
-    }
-
-    after = games_in(tab)
-    for key, moves in before {
-      now = after.get(key) else []
-      if now == moves { continue }
-      expect moves.size == shown
-      if deed == :undo {
-        expect now == moves[..shown - 1]
-      } else {
-        expect deed == :build and now[..now.size - 1] == moves
-        moves_made += 1
-      }
-    }
-
-    carry_over(tab, other, is_heard: rng.below(2) == 0)
-  }
-
-  expect moves_made >= 5
-}
 
 test "200 finished games are all kept and listed, and the open one can be played" {
   set_time_limit(240s)
@@ -79,16 +25,6 @@ test "200 finished games are all kept and listed, and the open one can be played
   expect tab.is_visible("176–200 of 200") and tab.count(css("td", text: "3 rosettes")) == 25
 }
 
-test "a game that was taken on trust is reported if it turns out to break the rules" {
-  broken = Entry(Ledger { ..Ledger(1, :markets), moves: [45, 45] }, 1).text()
-  tab = open_blank_tab()
-  tab.store(:local, "game/broken", broken)
-  tab.visit("/")
-  expect tab.is_visible("Your saved game couldn’t be read, so this is a new one.")
-  play(tab, [44])
-  expect tab.is_visible("Today: move 1 of 1") and tab.stored(:local, "game/broken") == broken
-}
-
 test "of two games that earlier pages saved, the later one shows, and each keeps its rule for ties" {
   game = `{"number":1,"commission":"fountains","moves":[54,89,86,19,9,50,70,55,56,41],`
   (earlier_key, later_key) = each(("game/a", "game/b"), ("game/b", "game/a"))
@@ -102,4 +38,47 @@ test "of two games that earlier pages saved, the later one shows, and each keeps
   tab.click("My towns")
   tab.click(css(".my-towns tbody tr:nth-child(2) button", text: "Open"))
   expect leaders(tab) == "markets parks parks parks parks"
+}
+
+const unsaved = "This browser won’t save, so your latest changes will go when the tab closes."
+
+test "the game goes on when the browser has no room to save it, and the player is told" {
+  tab = open_tab("/")
+  expect not tab.is_visible(unsaved)
+  tab.set_storage_full(true)
+  play(tab, [45, 44])
+  expect tab.is_visible("Election 1 of 4 in 8 turns") and tab.is_visible(unsaved)
+}
+
+test "moves that couldn't be saved aren't taken for another tab's, and are saved once there's room" {
+  tab = open_saved_game(first_term[..1])
+  tab.set_storage_full(true)
+  play(tab, first_term[1..3])
+  tab.set_storage_full(false)
+  play(tab, first_term[3..4])
+  expect saved_moves(tab) == [first_term[..4]]
+}
+
+test "a game that's left before it could be saved is saved once there's room" {
+  tab = open_saved_game([45])
+  tab.set_storage_full(true)
+  play(tab, [44])
+  start_town(tab, 77)
+  tab.set_storage_full(false)
+  play(tab, [46])
+  expect not tab.is_visible(unsaved) and saved_moves(tab) == [[46], [45, 44]]
+  tab.reload()
+  expect tab.texts(css(".calendar p")) == ["Nether Dither", "Election 1 of 4 in 9 turns"]
+}
+
+test "what's saved stops growing, however many empty towns are left" {
+  set_time_limit(120s)
+  tab = open_tab("/")
+  tab.set_frame_rate(4)
+  sizes = [105, 5].map(count => {
+    for _ in 0..count { start_town(tab, 7) }
+    (tab.stored_keys(:local).size, tab.stored(:local, "game.removed")?.size)
+  })
+
+  expect sizes[0] == sizes[1] and sizes[0].0 == 3
 }

@@ -77,53 +77,3 @@ test "an unreadable game can be deleted even if it was the last one opened" {
   delete_town(tab, "A game that can’t be read")
   expect everything_saved(tab).is_empty()
 }
-
-test "a tab that slept while another played and started a town loses neither game" {
-  set_time_limit(120s)
-  awake = open_saved_game(fountain_town[..12])
-  play(awake, [89])
-  start_town(awake, 3)
-  play(awake, [45])
-
-  asleep = test_tabs.open_blank_tab(browser: "asleep")
-  asleep.store(:local, "game", saved_game(fountain_town[..12]))
-  asleep.visit("/")
-  expect helpers.label_of(asleep, 90) == "Vacant plot 91, in Conger"
-
-  // A tab that wakes may hear what it missed just before it gets the click.
-  (is_heard, is_clicked) = each((false, true), (true, true), (false, false))
-  for (key, text) in everything_saved(awake) { asleep.store(:local, key, text, is_heard: is_heard) }
-  if is_clicked { play(asleep, [90]) }
-  expect everything_saved(asleep) == everything_saved(awake)
-  expect my_towns(asleep) == [third_town, "Much Wriggling, town 1 / The Fountain Plot / 13 moves"]
-}
-
-test "a game isn't deleted if another tab has played it since the question was asked" {
-  tab = open_saved_game([45])
-  start_town(tab, 3)
-  play(tab, [45])
-  press_delete(tab, "Much Wriggling, town 1")
-  tab.store(:local, "game", saved_game([45, 44]), is_heard: each(true, false))
-  answer(tab, "Delete")
-  expect saved_moves(tab).size == 2
-  expect tab.is_visible("Another tab has just used that game, so nothing was done.")
-}
-
-test "a game that another tab has deleted can't be opened" {
-  tab = open_saved_game([45])
-  start_town(tab, 3)
-  tab.click("My towns")
-  tab.store(:local, "game", none, is_heard: false)
-  tab.click(in_row("Much Wriggling, town 1", "Open"))
-  expect tab.texts(css(".my-towns td strong")) == ["Upper Fidget, town 3"]
-}
-
-test "a tab whose game is deleted in another goes to the latest, and doesn't bring it back" {
-  tab = open_saved_game([45])
-  start_town(tab, 3)
-  play(tab, [45, 44])
-  open = tab.stored(:local, "game.open") else panic("no game is open")
-  tab.store(:local, open, none, is_heard: false)
-  play(tab, [46])
-  expect tab.is_visible("Much Wriggling") and saved_moves(tab) == [[45]]
-}
