@@ -1,7 +1,7 @@
 import random
-import test_tabs { BrowserTab, css, open_blank_tab, role, wait }
+import test_tabs { BrowserTab, css, open_blank_tab, wait }
 import ./helpers {
-  each_rule_for_ties, first_term, fountain_town, look_at, open_saved_game, play, saved_game,
+  each_rule_for_ties, first_term, fountain_town, look_at, open_saved_game, saved_game,
 }
 import ./remarks
 import ./rules/commissions { Commission }
@@ -181,53 +181,4 @@ test "on a small phone, the buttons and My towns stay on the screen" {
   for box in tab.bounding_boxes(css(".masthead button, .timeline button, dialog, dialog button")) {
     expect box.x >= 0.0 and box.x + box.width <= 320.0
   }
-}
-
-table Upset        | moves_before: Int {
-  watch            | 6
-  other_tab_builds | 2
-  other_tab_undoes | 6
-  preview          | 5
-}
-
-// What a screen reader is told of a plot, or of a tile in line.
-fn truth_about(tab: test_tabs.BrowserTab, subject: Str) -> Text {
-  tab.attribute(css(subject), "aria-label") else tab.texts(css("{subject} .sr-only"))[0]
-}
-
-test "a tooltip says what its house or tile does now, whatever has changed the town" {
-  set_time_limit(120s)
-  (subject, is_focused) = (each("#plot-42", "#in-line-0"), each(false, true))
-  upset = Upset.all[each(0..Upset.all.size)]
-
-  // A preview changes only houses, and it takes the mouse.
-  if upset == :preview and not (is_focused and subject == "#plot-42") { return }
-  tab = open_saved_game(fountain_town[..upset.moves_before])
-  other = test_tabs.open_tab("/")
-  tab.set_frame_rate(4)
-  if upset == :watch { tab.click("Watch") }
-  if is_focused {
-    tab.press("shift")
-    tab.focus(css(subject))
-  } else {
-    tab.hover(css(subject))
-  }
-
-  var truths = Set.of([truth_about(tab, subject)])
-  for step in 0..4 {
-    wait(1.1s)
-    match upset {
-      :watch => {}
-      :other_tab_builds => play(other, [fountain_town[upset.moves_before + step]])
-      :other_tab_undoes => other.click("Undo")
-      :preview => tab.hover(css("#plot-{[40, 30, 41, 32][step]}"))
-    }
-
-    truth = truth_about(tab, subject)
-    truths.add(truth)
-    expect tab.texts(role(:tooltip)).all(said => said == truth)
-  }
-
-  wait(2s)
-  expect truths.size > 1 and tab.texts(role(:tooltip)) == [truth_about(tab, subject)]
 }

@@ -1,7 +1,7 @@
 // Steps and questions that the page's tests share. Every test counts plots from 0, as saved games
 // and the plots' ids do, so the number in a plot's label is one more.
 import codec
-import test_tabs { BrowserTab, css, in_row, open_blank_tab, wait }
+import test_tabs { BrowserTab, css, in_row, open_blank_tab, open_tab, wait }
 import ./rules/editions { Edition }
 import ./rules/entry
 
@@ -123,6 +123,14 @@ pub fn start_town(tab: BrowserTab, number: Int) {
   tab.click("New town")
   tab.type("Town number", "{number}")
   tab.click("Start")
+}
+
+// A tab in which this town has been started, and these moves played.
+pub fn town_with(number: Int, moves: [Int]) -> BrowserTab {
+  tab = open_tab("/")
+  start_town(tab, number)
+  play(tab, moves)
+  tab
 }
 
 // The rows of My towns, which is opened and closed again.

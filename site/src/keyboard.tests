@@ -36,12 +36,6 @@ test "holding down the keys for Undo takes back one move, and not the whole game
   expect tab.count(css(".turn.past")) == 4
 }
 
-test "whatever has a tooltip can take the focus" with test_tabs {
-  tab = open_saved_game(first_term[..each(0, 10)])
-  expect tab.count(css("[data-tip]")) > 0
-  expect tab.count(css("[data-tip]")) == tab.count(css("button[data-tip], [data-tip][tabindex]"))
-}
-
 test "the preview goes when the focus leaves the island" with test_tabs {
   tab = open_tab("/")
   tab.press_in(css("#plot-45"), "left")

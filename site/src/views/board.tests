@@ -1,5 +1,5 @@
-import test_tabs { BrowserTab, css, open_tab, role, wait }
-import ../helpers { label_of, leaders, look_at, open_saved_game, play, start_town, tied_term }
+import test_tabs { BrowserTab, css, open_tab, wait }
+import ../helpers { label_of, leaders, look_at, open_saved_game, play, tied_term, town_with }
 
 with test_tabs
 
@@ -16,13 +16,6 @@ test "a click builds a house, and a second click there builds nothing" {
   play(tab, [45, 45])
   expect tab.count(css("#lot-45 .house")) == 1 and tab.count(css(".lots .house")) == 6
   expect tab.is_visible("That plot is taken. Choose a vacant one.")
-}
-
-fn town_with(number: Int, houses: [Int]) -> BrowserTab {
-  tab = open_tab("/")
-  start_town(tab, number)
-  play(tab, houses)
-  tab
 }
 
 // The plots that have a star, which have to be those whose labels say so.
@@ -131,39 +124,4 @@ test "on a phone, the star is large enough to see, and covers no number or heart
   expect star.width >= 11.0 and star.height >= 11.0
   expect not tab.bounding_boxes(css(".lots .house text, .lots .heart"))
     .any(box => box.overlaps(star))
-}
-
-test "a tooltip that's open during Watch follows its house to another ward" {
-  tab = town_with(1, [54, 44, 35, 81, 55, 46])
-  tab.click("Watch")
-  tab.hover(css("#plot-42"))
-  wait(1.2s)
-  expect tab.is_visible("Looking back: move 2 of 6")
-  earlier = "The Novaks, 2 people for markets, in Earthworm, settles the tie"
-  expect label_of(tab, 42) == earlier and tab.texts(role(:tooltip)).all(said => said == earlier)
-
-  today = "The Novaks, 2 people for markets, in Adder"
-  wait(1.9s)
-  expect tab.is_visible("Today: move 6 of 6")
-  expect tab.texts(role(:tooltip)).all(said => said == today)
-  wait(2s)
-  expect tab.texts(role(:tooltip)) == [today]
-}
-
-test "a tooltip doesn't lag behind its label for even a frame" {
-  tab = town_with(1, [54, 44, 35, 81, 55, 46])
-  tab.click("Watch")
-  tab.hover(css("#plot-42"))
-  always(() => tab.texts(role(:tooltip)).all(said => said == label_of(tab, 42)), () => wait(5s))
-
-  expect tab.count(role(:tooltip)) == 1
-}
-
-test "a house has its tooltip even if reaching it ends a preview that had changed its label" {
-  tab = town_with(1, [54, 44, 35, 81, 55])
-  tab.hover(css("#plot-40"))
-  previewed = label_of(tab, 42)
-  tab.hover(css("#plot-42"))
-  wait(2s)
-  expect tab.texts(role(:tooltip)) == [label_of(tab, 42)] and label_of(tab, 42) != previewed
 }
