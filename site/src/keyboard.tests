@@ -1,5 +1,5 @@
 import test_tabs { css, open_tab }
-import ./helpers { first_term, label_of, open_saved_game }
+import ./helpers { first_term, label_of, open_saved_game, saved_moves }
 
 expect step(45, "ArrowUp") == 35 and step(35, "ArrowUp") == 25 and step(35, "ArrowDown") == 45
 expect step(50, "ArrowUp") == 39 and step(50, "ArrowRight") == 50 and step(45, "a") is none
@@ -28,12 +28,18 @@ test "the help and a new town each have a key" with test_tabs {
   expect tab.texts(css("dialog h2")) == ["Found a new town"]
 }
 
-test "holding down the keys for Undo takes back one move, and not the whole game" with test_tabs {
+test "no shortcut loses more than one move, even if it's held down and Enter follows"
+    with test_tabs {
+  keys = commands[each(0..commands.size)].keys.replace("mod", "ctrl")
+  chord = keys.split('+').list()
   tab = open_saved_game(first_term[..5])
-  tab.key_down("ctrl")
-  tab.key_down("z")
-  for _ in 0..5 { tab.key_repeat("z") }
-  expect tab.count(css(".turn.past")) == 4
+  for key in chord { tab.key_down(key) }
+  for _ in 0..5 { tab.key_repeat(chord[chord.size - 1]) }
+  kept = if keys == "ctrl+z" { 4 } else { 5 }
+  expect tab.count(css(".turn.past")) == kept
+  for key in chord { tab.key_up(key) }
+  tab.press("enter")
+  expect saved_moves(tab).last()?.size == kept
 }
 
 test "the preview goes when the focus leaves the island" with test_tabs {

@@ -2,7 +2,6 @@ import test_tabs { css, open_blank_tab, open_tab }
 import ./helpers {
   each_rule_for_ties, first_term, fountain_town, open_saved_game, play, saved_game, saved_moves,
 }
-import ./keyboard
 import ./rules/entry { Entry }
 
 with test_tabs
@@ -19,9 +18,6 @@ test "a game is still there after a reload, and can be undone to its start" {
   expect tab.texts(css("main")) == start and tab.is_disabled("Undo")
 }
 
-// How many moves the oldest saved game has.
-fn moves_kept(tab: test_tabs.BrowserTab) -> Int? { saved_moves(tab).last()?.size }
-
 test "no button in a dialog loses a move for good" {
   set_time_limit(120s)
   opener = each("New town", "How to play", "Results of election 1", "Read the final report")
@@ -32,19 +28,8 @@ test "no button in a dialog loses a move for good" {
     tab.reload()
     tab.click(opener)
     tab.click(css("dialog button", text: label))
-    expect (label, moves_kept(tab)) == (label, 60)
+    expect (label, saved_moves(tab).last()?.size) == (label, 60)
   }
-}
-
-test "no shortcut loses more than one move, even if it's held down and Enter follows" {
-  keys = keyboard.commands[each(0..keyboard.commands.size)].keys.replace("mod", "ctrl")
-  chord = keys.split('+').list()
-  tab = open_saved_game(first_term[..5])
-  for key in chord { tab.key_down(key) }
-  for _ in 0..5 { tab.key_repeat(chord[chord.size - 1]) }
-  for key in chord { tab.key_up(key) }
-  tab.press("enter")
-  expect moves_kept(tab) == if keys == "ctrl+z" { 4 } else { 5 }
 }
 
 const unreadable = "Your saved game couldn’t be read, so this is a new one."

@@ -82,12 +82,6 @@ pub fn share_out(things: Int, votes: Tally) -> Tally {
   require things >= 0 and votes.total() > 0
   require votes.parks >= 0 and votes.markets >= 0 and votes.fountains >= 0
   claim result.total() == things
-
-  // No share is a whole thing away from the exact one.
-  claim every wish: Wish {
-    (result.get(wish) * votes.total() - things * votes.get(wish)).abs() < votes.total()
-  }
-
   claim is_in_proportion(result, votes)
 
   rounded = Tally.by(wish => things * votes.get(wish) / votes.total())

@@ -54,7 +54,8 @@ test "a full ward's building may go anywhere" {
 
 test "a game ends after 60 moves, with the 20 buildings that were voted for" {
   var game = game_after(60, number: TownNumber(each(1..6)))
-  expect game.is_over() and game.elections.size == 4 and game.town.households() == 45
+  expect game.is_over() and game.elections.size == 4
+  expect game.town.lots.count(lot => lot is :built(:house(_))) == 45
   standing = Tally.by(wish => game.town.lots.count(lot => lot == :built(:building(wish))))
   expect standing == game.buildings_won() and standing.total() == 20
   expect game.play(0) fails :game_over

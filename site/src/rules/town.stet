@@ -108,6 +108,4 @@ pub fn Town.census(self) -> Census {
 
 pub fn Town.residents(self) -> Int { plots.sum(plot => Int(@residents_at(plot))) }
 
-pub fn Town.households(self) -> Int { plots.count(plot => @household_at(plot) is not none) }
-
 pub fn Town.pleased_households(self) -> Int { plots.count(plot => @is_pleased(plot)) }

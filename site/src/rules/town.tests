@@ -2,10 +2,12 @@ fn house(wish: Wish, size: FamilySize) -> Tile {
   :house(Household { surname: "Tester", wish, size })
 }
 
+fn houses(town: Town) -> Int { town.lots.count(lot => lot is :built(:house(_))) }
+
 test "a new town has five halls and nobody in it" {
   town = Town()
   expect town.lots.count(lot => lot is :hall) == 5
-  expect (town.residents(), town.households()) == (0, 0)
+  expect (town.residents(), houses(town)) == (0, 0)
 }
 
 test "only the right building, right next door, brings a lodger, and it only brings one" {
@@ -17,7 +19,7 @@ test "only the right building, right next door, brings a lodger, and it only bri
   _ = town.place(46, :building(:fountain))
   expect (town.residents(), town.pleased_households()) == (4, 1)
   _ = town.place(34, :building(:fountain))
-  expect (town.residents(), town.households()) == (4, 1)
+  expect (town.residents(), houses(town)) == (4, 1)
 }
 
 test "a household that moves in beside its wish has a lodger at once" {
