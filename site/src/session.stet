@@ -3,7 +3,7 @@ import widgets/dialog
 import widgets/toasts
 import ./dialogs
 import ./rules/arrivals { TownNumber }
-import ./rules/commissions { Commission, Goal }
+import ./rules/commissions { Commission }
 import ./rules/comparison
 import ./rules/game { Game }
 import ./rules/island { Plot }
@@ -65,11 +65,6 @@ task report_deleted_game {
   )
 
   @is_deletion_untold = false
-}
-
-// A forecast doesn't count toward a goal.
-pub fn has_met(goal: Goal) -> Bool {
-  not @outcome.is_forecast and goal.is_met(@outcome, @current.town.pleased_households())
 }
 
 pub fn place(plot: Plot) {

@@ -1,6 +1,7 @@
 // What the player has been asked to bring about. Each commission has three goals, worth a rosette
 // each.
 import ./comparison { Comparison }
+import ./game { Game }
 import ./wishes { Wish }
 
 pub table Commission | title: Str          | request: Str {
@@ -15,6 +16,13 @@ pub type Goal =
   | differ_by_at_most(Int)
   | pleased(households: Int)
 
+// A goal that's met wins its rosette only when the town is finished.
+pub table Standing | label: Str {
+  unmet            | "Not met"
+  on_course        | "On course"
+  met              | "Met"
+}
+
 // A player who only ever looks one move ahead gets the first rosette in most towns, and seldom all
 // three.
 pub fn Commission.goals(self) -> List<Goal> {
@@ -25,7 +33,20 @@ pub fn Commission.goals(self) -> List<Goal> {
   }
 }
 
-pub fn Goal.is_met(self, outcome: Comparison, pleased_households: Int) -> Bool {
+// It's none until the town is finished.
+pub fn Commission.rosettes(self, played: Game) -> Int? {
+  if not played.is_over() { return none }
+  outcome = comparison.compare(played)
+  @goals().count(goal => goal.standing(played, outcome) == :met)
+}
+
+// `outcome` is the game's comparison of the two towns. A forecast doesn't count toward a goal.
+pub fn Goal.standing(self, played: Game, outcome: Comparison) -> Standing {
+  if outcome.is_forecast or not @is_met(outcome, played.town.pleased_households()) { return :unmet }
+  if played.is_over() { :met } else { :on_course }
+}
+
+fn Goal.is_met(self, outcome: Comparison, pleased_households: Int) -> Bool {
   match self {
     :most_built(wish) => outcome.got.lead(wish) > 0
     :at_least(count, wish) => outcome.got.get(wish) >= count

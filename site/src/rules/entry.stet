@@ -2,12 +2,8 @@
 import crc
 import format
 import json { Json }
-import ./arrivals { term_count, turn_count }
-import ./comparison
+import ./game
 import ./ledger { Ledger }
-import ./wards { Ward }
-
-const move_count = turn_count + term_count * Ward.all.size
 
 pub type Entry {
   pub readonly ledger: Ledger,
@@ -33,11 +29,10 @@ pub fn Entry.new(take ledger: Ledger, changed: Int) -> Entry {
   Entry { ledger, changed, rosettes }
 }
 
-fn rosettes_won(game: Ledger) -> Int? {
-  if game.moves.size < move_count { return none }
-  played = try game.replay()
-  (outcome, pleased) = (comparison.compare(played), played.town.pleased_households())
-  game.commission.goals().count(goal => goal.is_met(outcome, pleased))
+fn rosettes_won(ledger: Ledger) -> Int? {
+  // This only spares each move a replay, since a shorter game can't be over.
+  if ledger.moves.size < game.move_count { return none }
+  ledger.commission.rosettes(try ledger.replay())
 }
 
 pub fn Entry.text(self) -> Text {

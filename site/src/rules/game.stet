@@ -10,6 +10,9 @@ import ./town { Household, Tile, Town }
 import ./wards { Ward }
 import ./wishes { Tally, Wish }
 
+// Every game is over after just this many moves.
+pub const move_count = turn_count + term_count * Ward.all.size
+
 // A building that a ward has voted for.
 pub data Order { ward: Ward, building: Wish }
 

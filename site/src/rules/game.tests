@@ -53,7 +53,9 @@ test "a full ward's building may go anywhere" {
 }
 
 test "a game ends after 60 moves, with the 20 buildings that were voted for" {
-  var game = game_after(60, number: TownNumber(each(1..6)))
+  number = TownNumber(each(1..6))
+  expect move_count == 60 and not game_after(59, number: number).is_over()
+  var game = game_after(60, number: number)
   expect game.is_over() and game.elections.size == 4
   expect game.town.lots.count(lot => lot is :built(:house(_))) == 45
   standing = Tally.by(wish => game.town.lots.count(lot => lot == :built(:building(wish))))

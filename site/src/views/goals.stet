@@ -4,13 +4,6 @@ import ../rules/comparison { Comparison }
 import ../rules/wishes { Tally }
 import ../session
 
-// A goal that's met wins its rosette only when the town is finished.
-table Standing | label: Str {
-  unmet        | "Not met"
-  on_course    | "On course"
-  met          | "Met"
-}
-
 live commission = session.record.commission
 live pleased = session.current.town.pleased_households()
 live won = session.current.buildings_won()
@@ -29,7 +22,7 @@ pub view CommissionPanel() {
 pub view Goals() {
   <ul class="goals">
     for at, goal in @commission.goals() key at {
-      standing = standing_of(goal)
+      standing = goal.standing(session.current, session.outcome)
       <li class.met={standing == :met} class.on-course={standing == :on_course}>
         <Rosette label={standing.label}/>
         <span class="aim">{describe(goal)}</span>
@@ -41,11 +34,6 @@ pub view Goals() {
       </li>
     }
   </ul>
-}
-
-fn standing_of(goal: Goal) -> Standing {
-  if not session.has_met(goal) { return :unmet }
-  if session.current.is_over() { :met } else { :on_course }
 }
 
 fn describe(goal: Goal) -> Text {

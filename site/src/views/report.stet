@@ -15,13 +15,13 @@ table judgment(rosettes: Int) -> Str {
 }
 
 pub view Report(on.close) {
-  live rosettes = session.record.commission.goals().count(goal => session.has_met(goal))
+  rosettes = session.record.commission.rosettes(session.current) else return
 
   <dialog.Dialog aria-label="Final report" class="report" on.close={on.close()}>
     <div class="stack">
       <hgroup>
         <h2 tabindex="-1" autofocus>"{town_name(session.record.number)} is finished"</h2>
-        <p>{judgment(@rosettes)}</p>
+        <p>{judgment(rosettes)}</p>
       </hgroup>
       <Goals/>
       <TwoTowns outcome={session.outcome}/>
