@@ -17,6 +17,9 @@ pub live preview: Town? = if session.can_build {
 
 pub live shown_town: Town = @preview else session.current.town
 
+// How that town would vote. The map and the panel both show it.
+pub live poll = election.hold(@shown_town)
+
 fn town_after(played: Game, plot: Plot?) -> Town? {
   chosen = try plot
   var trial = copy played

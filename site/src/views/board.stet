@@ -5,7 +5,6 @@ import ../aim
 import ../drawing/bodies { Body, Shiver }
 import ../drawing/geometry { move_to, plot_center }
 import ../keyboard
-import ../rules/election
 import ../rules/island { Plot, plots }
 import ../rules/wards { Ward, WardMap }
 import ../session
@@ -25,15 +24,15 @@ const view_box = "{left} {top} {width} {height}"
 // The one plot that the Tab key stops at. It starts in the middle.
 var tab_stop: Plot = island.plot_count / 2
 
-live town = session.current.town
-live poll = election.hold(aim.shown_town)
-live tie_settlers: List<Plot> = @poll.choosers.filter_map(chooser => chooser?.plot)
+// The town as it stands, whatever is being previewed.
+live today = session.current.town
+live tie_settlers: List<Plot> = aim.poll.choosers.filter_map(chooser => chooser?.plot)
 
 pub view Board() {
   <div class="board">
     <svg viewBox={view_box} aria-hidden="true">
       <Scenery/>
-      <Creatures map={@town.map}>
+      <Creatures map={@today.map}>
         if aim.preview is some(planned) { <PencilMarks planned={planned.map}/> }
       </Creatures>
     </svg>
@@ -50,7 +49,7 @@ pub view Board() {
 // ward's color.
 view PencilMarks(planned: WardMap) {
   for ward in Ward.all {
-    gained = plots.filter(plot => planned.owners[plot] == ward and @town.ward_of(plot) != ward)
+    gained = plots.filter(plot => planned.owners[plot] == ward and @today.ward_of(plot) != ward)
     if gained.is_empty() { continue }
     <g class="pencil ward-{ward.name}">
       for plot in gained { <circle id="dab-{plot}" transform={move_to(plot)} r="24"/> }
@@ -60,12 +59,12 @@ view PencilMarks(planned: WardMap) {
 }
 
 view Lot(plot: Plot) {
-  live stage: Literal = if @town.lots[plot] is :vacant { "planned" } else { "built" }
+  live stage: Literal = if @today.lots[plot] is :vacant { "planned" } else { "built" }
 
   <g id="lot-{plot}" transform={move_to(plot)}>
     match aim.shown_town.lots[plot] {
       :vacant => <circle class="peg" class.open={session.current.objection_to(plot) is none} r="9"/>
-      :hall => <Hall leader={@poll.winner(@town.ward_of(plot))}/>
+      :hall => <Hall leader={aim.poll.winner(@today.ward_of(plot))}/>
       :built(:house(household)) => <g class={@stage}>
         <House household={household} residents={aim.shown_town.residents_at(plot)}/>
       </g>
@@ -77,12 +76,12 @@ view Lot(plot: Plot) {
 
 view PlotButton(plot: Plot) {
   live label = if @tie_settlers.has(plot) {
-    words.tie_settler(@town, aim.shown_town, plot)
+    words.tie_settler(@today, aim.shown_town, plot)
   } else {
-    words.lot(@town, plot)
+    words.lot(@today, plot)
   }
 
-  live tip = changing_tip("plot-{plot}", if @town.lots[plot] is :vacant { none } else { @label })
+  live tip = changing_tip("plot-{plot}", if @today.lots[plot] is :vacant { none } else { @label })
 
   <button
     id="plot-{plot}"

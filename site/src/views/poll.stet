@@ -1,14 +1,11 @@
 // How each ward would vote today. A bar's length is the ward's population.
 import ../aim
 import ../rules/editions { TieRule }
-import ../rules/election
 import ../rules/wards { Ward }
 import ../rules/wishes { Tally, Wish }
 import ./sprites { TileIcon }
 
-live town = aim.shown_town
-live count = election.hold(@town)
-live largest = @count.tallies.map(tally => tally.total()).max() else 0
+live largest = aim.poll.tallies.map(tally => tally.total()).max() else 0
 
 pub view Poll() {
   <section class="panel poll" class.penciled={aim.preview is not none}>
@@ -17,11 +14,11 @@ pub view Poll() {
     </h2>
     <ol>
       for ward in Ward.all {
-        <WardRow ward={ward} tally={@count.tally(ward)} winner={@count.winner(ward)}/>
+        <WardRow ward={ward} tally={aim.poll.tally(ward)} winner={aim.poll.winner(ward)}/>
       }
     </ol>
     <p class="note">
-      "{@count.votes().total()} votes from {@town.residents()} residents. {tie_note(@town.edition.ties)}"
+      "{aim.poll.votes().total()} votes from {aim.shown_town.residents()} residents. {tie_note(aim.shown_town.edition.ties)}"
     </p>
   </section>
 }
