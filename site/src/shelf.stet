@@ -1,9 +1,9 @@
 // Keeps the archive in the browser. Each game has a key of its own, so that neither damage nor
 // another tab's save can spoil the others.
-import json { Json }
 import page
 import storage
-import ./rules/archive { Archive, Kept, Removal }
+import ./removals
+import ./rules/archive { Archive, Kept }
 import ./rules/entry
 import ./rules/island { Plot }
 import ./rules/ledger { Ledger }
@@ -13,14 +13,6 @@ import ./session
 // did the only game that was kept before the archive.
 const first_key = "game"
 const bookmark_key = "game.open"
-
-// A tab that finds its game gone looks here for the reason. Only the latest are kept, so that the
-// towns that were left don't fill the browser.
-const notes_key = "game.removed"
-const notes_kept = 100
-
-data Note { game: Text, why: Removal }
-Note is Json { is_saved = true }
 
 // An archive, with the texts that the browser held when it was last compared with them.
 data Shelf { kept: Archive, texts: Map<Text, Text> = Map() }
@@ -113,22 +105,15 @@ fn caught_up(take known: Shelf) -> Shelf {
   }
 
   for key, _ in known.texts {
-    if texts.has(key) { continue }
-    known.kept.take_in_removal(
-      key,
-      read_notes().last_where(note => note.game == key)?.why,
-      new_key(),
-    )
+    if not texts.has(key) {
+      known.kept.take_in_removal(key, removals.reason_for(key), new_key())
+    }
   }
 
   Shelf { kept: known.kept, texts }
 }
 
 fn read(text: Str) -> Kept { :game(entry.parse(text) else return :unreadable) }
-
-fn read_notes() -> List<Note> {
-  json.try_decode<List<Note>>(Storage.get(:local, notes_key) else "[]") else []
-}
 
 // Whatever the browser refuses stays unsaved, and is tried again after the next change.
 fn save() {
@@ -165,20 +150,11 @@ fn remove_games() -> Bool {
     if @kept.games.has(key) { continue }
 
     // The note comes first, since another tab may hear of the removal at once.
-    if @shelf.texts.has(key) and @kept.removals.get(key) is some(why) {
-      write_note(Note { game: key, why })
-    }
-
+    if @shelf.texts.has(key) and @kept.removals.get(key) is some(why) { removals.note(key, why) }
     if not Storage.set(:local, key, none) { continue }
     _ = @shelf.texts.swap_remove(key)
     @shelf.kept.mark_saved(key)
   }
 
   @kept.unsaved.size < waiting
-}
-
-// A game is removed even if there's no room for its note, since that's how room is made.
-fn write_note(note: Note) {
-  notes = read_notes() + [note]
-  _ = Storage.set(:local, notes_key, json.encode(notes[max(notes.size - notes_kept, 0)..]))
 }
