@@ -51,6 +51,23 @@ spec fn notes_each_change(before: Archive, after: Archive) -> Bool {
   }
 }
 
+// Whether all that was yet to be saved still is, after news of the game under `key`. This tab's
+// version of that game has to go on under the spare key.
+spec fn keeps_unsaved_games(before: Archive, after: Archive, key: Str, spare: Str) -> Bool {
+  (every other in before.unsaved { other == key or after.unsaved.has(other) })
+    and if before.unsaved.has(key) and before.games.has(key) {
+      after.games.get(spare) == before.games.get(key) and after.unsaved.has(spare)
+    }
+}
+
+// Whether this tab is still in its game after such news, or in its own version of it.
+spec fn stays_in_its_game(before: Archive, after: Archive, key: Str, spare: Str) -> Bool {
+  (after.bookmark == before.bookmark or (before.open_key() == key and after.bookmark == spare))
+    and if before.open_key() is some(open) and (open != key or before.unsaved.has(key)) {
+      after.games.get(after.bookmark) == before.games.get(open)
+    }
+}
+
 pub fn Archive.new(bookmark: Text) -> Archive { Archive { bookmark } }
 
 // It's none if the game is missing or unreadable.
@@ -124,30 +141,15 @@ pub fn Archive.delete(edit self, key: Str) {
   @remove(key, :deleted)
 }
 
-// Takes in what another tab has saved under a key, which is none if the game has gone. If this tab
-// has a version that it couldn't save, that goes on under the spare key.
-pub fn Archive.take_in(edit self, key: Str, found: Kept?, spare: Str) {
+// Takes in what another tab has saved under a key.
+pub fn Archive.take_in(edit self, key: Str, theirs: Kept, spare: Str) {
   require spare != key and not @games.has(spare)
-  claim @games.get(key) == found and spares_the_rest(old self, self, key)
-  claim if (old @unsaved).has(key) and (old @games).has(key) {
-    @games.get(spare) == (old @games).get(key) and @unsaved.has(spare)
-  }
+  claim @games.get(key) == theirs and spares_the_rest(old self, self, key)
+  claim keeps_unsaved_games(old self, self, key, spare)
+  claim stays_in_its_game(old self, self, key, spare)
 
-  claim every other in old @unsaved { other == key or @unsaved.has(other) }
-
-  // This tab stays in its game, or in its own version of it.
-  claim @bookmark == old @bookmark or (old @open_key() == key and @bookmark == spare)
-  claim if old @open_key() is some(open) and (open != key or (old @unsaved).has(key)) {
-    @games.get(@bookmark) == (old @games).get(open)
-  }
-
-  if @unsaved.has(key) and @games.get(key) is some(mine) {
-    if @open_key() == key { @bookmark = spare }
-    @games[spare] = mine
-    @unsaved.add(spare)
-  }
-
-  if found is some(theirs) { @games[key] = theirs } else { _ = @games.swap_remove(key) }
+  @set_aside(key, spare)
+  @games[key] = theirs
   @mark_saved(key)
 }
 
@@ -156,11 +158,8 @@ pub fn Archive.take_in(edit self, key: Str, found: Kept?, spare: Str) {
 pub fn Archive.take_in_removal(edit self, key: Str, why: Removal?, spare: Str) {
   require spare != key and not @games.has(spare)
   claim spares_the_rest(old self, self, key)
-  claim if (old @unsaved).has(key) and (old @games).has(key) {
-    @games.get(spare) == (old @games).get(key) and @unsaved.has(spare)
-  }
-
-  claim every other in old @unsaved { other == key or @unsaved.has(other) }
+  claim keeps_unsaved_games(old self, self, key, spare)
+  claim stays_in_its_game(old self, self, key, spare)
 
   // Only the deletion of this tab's own game takes away its town.
   claim if old @ledger_of(@bookmark) is some(before) {
@@ -172,15 +171,14 @@ pub fn Archive.take_in_removal(edit self, key: Str, why: Removal?, spare: Str) {
   claim if why == :deleted or key != old @bookmark { not @games.has(key) }
 
   was_left = if why is some(reason) { reason == :left } else { @is_empty(key) }
-  var held: Kept? = none
-  if was_left
-      and key == @bookmark
-      and not @unsaved.has(key)
-      and @games.get(key) is some(:game(mine)) {
-    held = :game(Entry(mine.ledger.up_to(0), mine.changed))
+  @set_aside(key, spare)
+  if was_left and key == @bookmark and @games.get(key) is some(:game(mine)) {
+    @games[key] = :game(Entry(mine.ledger.up_to(0), mine.changed))
+  } else {
+    _ = @games.swap_remove(key)
   }
 
-  @take_in(key, held, spare)
+  @mark_saved(key)
 }
 
 // If the open game has gone, opens the one that was changed last, or else waits at the spare key.
@@ -198,6 +196,16 @@ pub fn Archive.mark_saved(edit self, key: Str) {
 
 fn Archive.is_empty(self, key: Str) -> Bool {
   @ledger_of(key) is some(game) and game.moves.is_empty()
+}
+
+// If this tab has a version of a game that it couldn't save, that goes on under the spare key, and
+// so does the tab if it was in that game.
+fn Archive.set_aside(edit self, key: Str, spare: Str) {
+  if not @unsaved.has(key) { return }
+  mine = copy @games.get(key) else return
+  @games[spare] = mine
+  @unsaved.add(spare)
+  if @bookmark == key { @bookmark = spare }
 }
 
 // A game that has no moves isn't worth keeping.

@@ -48,7 +48,11 @@ test "a game that two tabs have changed is kept both ways, unless this tab had s
   kept.begin("a", Ledger(1, :markets))
   kept.build("a", 45)
   if is_saved { kept.mark_saved("a") }
-  kept.take_in("a", theirs, "spare")
+  match theirs {
+    some(saved) => kept.take_in("a", saved, "spare")
+    none => kept.take_in_removal("a", :deleted, "spare")
+  }
+
   expect kept.games.get("a") == theirs and not kept.unsaved.has("a")
   expect kept.games.has("spare") != is_saved
   if not is_saved {
