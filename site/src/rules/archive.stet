@@ -3,6 +3,7 @@ import ./entry { Entry }
 import ./island { Plot }
 import ./ledger { Ledger }
 
+// What the archive has under one key.
 pub type Kept = game(Entry) | unreadable
 
 // Why a game has gone. It's either been left with no moves, or deleted by the player.
@@ -12,7 +13,7 @@ pub type Archive {
   // Each is under the key that the browser saves it by.
   pub readonly games: Map<Text, Kept> = Map(),
   // The key of this tab's game. A new player's first town isn't there until its first move.
-  pub readonly bookmark: Text,
+  pub readonly open_key: Text,
   // The keys whose games have changed or gone since the browser last saved them.
   pub readonly unsaved: Set<Text> = Set(),
   // Why those have gone, if they were readable, so that another tab may be showing them.
@@ -62,21 +63,18 @@ spec fn keeps_unsaved_games(before: Archive, after: Archive, key: Str, spare: St
 
 // Whether this tab is still in its game after such news, or in its own version of it.
 spec fn stays_in_its_game(before: Archive, after: Archive, key: Str, spare: Str) -> Bool {
-  (after.bookmark == before.bookmark or (before.open_key() == key and after.bookmark == spare))
-    and if before.open_key() is some(open) and (open != key or before.unsaved.has(key)) {
-      after.games.get(after.bookmark) == before.games.get(open)
+  open = before.open_key
+  (after.open_key == open or (open == key and before.games.has(key) and after.open_key == spare))
+    and if before.games.has(open) and (open != key or before.unsaved.has(key)) {
+      after.games.get(after.open_key) == before.games.get(open)
     }
 }
 
-pub fn Archive.new(bookmark: Text) -> Archive { Archive { bookmark } }
+pub fn Archive.new(open_key: Text) -> Archive { Archive { open_key } }
 
 // It's none if the game is missing or unreadable.
 pub fn Archive.ledger_of(self, key: Str) -> Ledger? {
   if @games.get(key) is some(:game(kept)) { kept.ledger } else { none }
-}
-
-pub fn Archive.open_key(self) -> Text? {
-  if @games.has(@bookmark) { @bookmark } else { none }
 }
 
 pub fn Archive.newest_first(self) -> List<Text> {
@@ -86,22 +84,22 @@ pub fn Archive.newest_first(self) -> List<Text> {
 // Opens a new game.
 pub fn Archive.begin(edit self, key: Str, take game: Ledger) {
   require not @games.has(key)
-  claim @open_key() == key and @ledger_of(key) == game
+  claim @open_key == key and @ledger_of(key) == game
   claim spares_the_rest(old self, self, key) and notes_each_change(old self, self)
 
   @leave()
   @write(key, game)
-  @bookmark = key
+  @open_key = key
 }
 
 pub fn Archive.open(edit self, key: Str) {
-  claim if (old @games).has(key) { @open_key() == key }
+  claim if (old @games).has(key) { @open_key == key }
   claim @games.get(key) == (old @games).get(key)
   claim spares_the_rest(old self, self, key) and notes_each_change(old self, self)
 
   if not @games.has(key) { return }
-  if @open_key() != key { @leave() }
-  @bookmark = key
+  if @open_key != key { @leave() }
+  @open_key = key
 
   // This may be the last tab that has it.
   if @is_empty(key) { @unsaved.add(key) }
@@ -162,17 +160,17 @@ pub fn Archive.take_in_removal(edit self, key: Str, why: Removal?, spare: Str) {
   claim stays_in_its_game(old self, self, key, spare)
 
   // Only the deletion of this tab's own game takes away its town.
-  claim if old @ledger_of(@bookmark) is some(before) {
-    (@ledger_of(@bookmark) is some(after) and is_same_town(before, after))
-      or (key == old @bookmark and (why == :deleted or (why is none and before.moves.size > 0)))
+  claim if old @ledger_of(@open_key) is some(before) {
+    (@ledger_of(@open_key) is some(after) and is_same_town(before, after))
+      or (key == old @open_key and (why == :deleted or (why is none and before.moves.size > 0)))
   }
 
   // No other game is held on to.
-  claim if why == :deleted or key != old @bookmark { not @games.has(key) }
+  claim if why == :deleted or key != old @open_key { not @games.has(key) }
 
   was_left = if why is some(reason) { reason == :left } else { @is_empty(key) }
   @set_aside(key, spare)
-  if was_left and key == @bookmark and @games.get(key) is some(:game(mine)) {
+  if was_left and key == @open_key and @games.get(key) is some(:game(mine)) {
     @games[key] = :game(Entry(mine.ledger.up_to(0), mine.changed))
   } else {
     _ = @games.swap_remove(key)
@@ -184,9 +182,9 @@ pub fn Archive.take_in_removal(edit self, key: Str, why: Removal?, spare: Str) {
 // If the open game has gone, opens the one that was changed last, or else waits at the spare key.
 pub fn Archive.fall_back(edit self, spare: Str) {
   claim @games == old @games and @unsaved == old @unsaved
-  claim if old @open_key() is not none { @bookmark == old @bookmark }
+  claim if @games.has(old @open_key) { @open_key == old @open_key }
 
-  @bookmark = @open_key() else @newest_first().first() else spare
+  if not @games.has(@open_key) { @open_key = @newest_first().first() else spare }
 }
 
 pub fn Archive.mark_saved(edit self, key: Str) {
@@ -205,13 +203,12 @@ fn Archive.set_aside(edit self, key: Str, spare: Str) {
   mine = copy @games.get(key) else return
   @games[spare] = mine
   @unsaved.add(spare)
-  if @bookmark == key { @bookmark = spare }
+  if @open_key == key { @open_key = spare }
 }
 
 // A game that has no moves isn't worth keeping.
 fn Archive.leave(edit self) {
-  key = @open_key() else return
-  if @is_empty(key) { @remove(key, :left) }
+  if @is_empty(@open_key) { @remove(copy @open_key, :left) }
 }
 
 fn Archive.remove(edit self, key: Str, why: Removal) {

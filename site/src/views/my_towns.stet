@@ -2,7 +2,7 @@
 import fields
 import extra/data_table
 import widgets/dialog
-import ../rules/archive { Kept }
+import ../own_game
 import ../rules/arrivals { town_name }
 import ../rules/entry { Entry }
 import ../session
@@ -26,7 +26,7 @@ const columns: List<data_table.Column> = [
 ]
 
 pub view MyTowns(on.close) {
-  live rows = shelf.kept.newest_first().map(listing)
+  live rows = shelf.archive.newest_first().map(listing)
   live towns = data_table.table(@rows, row => row.id, columns)
 
   <dialog.Dialog aria-label="My towns" class="my-towns" on.close={on.close()}>
@@ -78,8 +78,8 @@ fn ask_to_delete(row: Listing) {
 }
 
 fn listing(key: Text) -> Listing {
-  match shelf.kept.games.get(key) {
-    some(:game(found)) if not (key == shelf.open_key and session.is_unreadable) => Listing {
+  match shelf.archive.games.get(key) {
+    some(:game(found)) if not own_game.has_failed_to_open(key) => Listing {
       id: key,
       town: "{town_name(found.ledger.number)}, town {found.ledger.number}",
       commission: found.ledger.commission.title,
