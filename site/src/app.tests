@@ -1,7 +1,8 @@
 import random
-import test_tabs { BrowserTab, css, open_blank_tab, wait }
+import test_tabs { BrowserTab, css, open_blank_tab, open_tab, wait }
 import ./helpers {
-  each_rule_for_ties, first_term, fountain_town, look_at, open_saved_game, saved_game,
+  each_rule_for_ties, first_term, fountain_town, label_of, leaders, look_at, open_saved_game, play,
+  saved_game, ward_sizes,
 }
 import ./remarks
 import ./rules/commissions { Commission }
@@ -11,6 +12,22 @@ import ./rules/island { plots }
 import ./words
 
 with test_tabs
+
+test "the first move goes as README.md says" {
+  tab = open_tab("/")
+  expect tab.is_visible("Much Wriggling") and ward_sizes(tab) == "2 2 2 2 2"
+  expect tab.is_visible("The Fairweathers") and tab.is_visible("3 people for fountains")
+  expect island.hex_of(45) == island.Hex { column: 0, row: 0 }
+  expect label_of(tab, 45) == "Vacant plot 46, in Conger"
+  expect leaders(tab) == "fountains parks parks markets markets"
+  tab.hover(css("#plot-45"))
+  expect tab.count(css(".pencil")) == 1 and tab.is_visible("If you built there")
+  play(tab, [45])
+  expect tab.texts(css(".desk q")) == ["A small correction."]
+  expect tab.texts(css(".desk li")) == ["Conger (5) gives 2 people to Bootlace (2)."]
+  expect tab.texts(css(".poll .ward-bootlace .votes")) == ["4 for parks"]
+  expect leaders(tab) == "fountains parks fountains markets markets"
+}
 
 test "the page and the newspaper's table fit a phone" {
   set_time_limit(120s)
